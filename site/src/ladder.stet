@@ -1,0 +1,110 @@
+// The ladder and its rules. `apply` is the only way to change one, so its claims cover everything
+// that the page can do.
+import ./block { Block, Face, Turn }
+import ./hinge { Hinge }
+
+// The performer is five blocks tall, and there are paintings for seven more.
+pub const fewest_blocks = 5
+pub const most_blocks = 12
+
+pub type Length = Int where fewest_blocks <= it <= most_blocks
+
+// `at` is a block's position, which counts from 0 at the top.
+pub type Move =
+  | topple(at: Int)
+  | swing(at: Int, amount: Turn)
+  | turn_top_back
+  | pinch(at: Int)
+  | release(at: Int)
+  | add_block
+  | remove_block
+
+pub type Ladder { pub readonly blocks: List<Block> }
+  claim fewest_blocks <= @blocks.size <= most_blocks
+  // The blocks never change order.
+  claim every at in 0..@blocks.size { @blocks[at].number == at + 1 }
+  // A falling block swings from one that has already landed.
+  claim every at in 1..@blocks.size {
+    if @blocks[at].is_turning() {
+      not @blocks[at - 1].is_turning() and @blocks[at - 1].goal == @blocks[at].goal
+    }
+  }
+
+pub fn Ladder.new(length: Length) -> Ladder {
+  Ladder { blocks: List.filled_by(length, at => Block(at + 1, :first)) }
+}
+
+pub fn Ladder.top(self) -> Block { @blocks[0] }
+
+pub fn Ladder.hinge_count(self) -> Int { @blocks.size - 1 }
+
+// The hinge below the block at this position.
+pub fn Ladder.hinge(self, at: Int) -> Hinge { Hinge { upper: @blocks[at], lower: @blocks[at + 1] } }
+
+// Whether nothing is turning, and every hinge hangs open.
+pub fn Ladder.is_at_rest(self) -> Bool {
+  @blocks.all(block => not block.is_turning())
+    and every at in 0..@hinge_count() { not @hinge(at).is_folded() }
+}
+
+pub fn Ladder.allows(self, move: Move) -> Bool {
+  match move {
+    :topple(at) => @is_free(at) and @is_pushed(at) and @has_room(at)
+    :swing(at, _) => @is_free(at) and @blocks[at].is_turning()
+    :turn_top_back => @top().is_turning()
+    :pinch(at) => at > 0 and @is_free(at)
+    :release(at) => 0 <= at < @blocks.size and @blocks[at].is_pinched
+    :add_block => @blocks.size < most_blocks
+    :remove_block => @blocks.size > fewest_blocks
+  }
+}
+
+// Makes the move if it's allowed, and returns whether it was.
+pub fn Ladder.apply(edit self, move: Move) -> Bool {
+  claim result == (old self).allows(move)
+  claim if not result { identical(self, old self) }
+
+  // A hinge switches edges only when its two blocks are folded flat together.
+  claim every at in 0..min(@hinge_count(), old @hinge_count()) {
+    if @hinge(at).edge() != (old self).hinge(at).edge() {
+      (old self).hinge(at).is_folded() and @hinge(at).is_folded()
+    }
+  }
+
+  // A pinched block doesn't turn.
+  claim every at in 0..min(@blocks.size, old @blocks.size) {
+    if (old @blocks)[at].is_pinched { @blocks[at].turn == (old @blocks)[at].turn }
+  }
+
+  if not @allows(move) { return false }
+  match move {
+    :topple(at) => @blocks[at].goal = @blocks[at].goal.other()
+    :swing(at, amount) => @blocks[at].swing(amount)
+    :turn_top_back => @blocks[0].goal = @blocks[0].goal.other()
+    :pinch(at) => @blocks[at].is_pinched = true
+    :release(at) => @blocks[at].is_pinched = false
+    :add_block => @blocks.push(Block(@blocks.size + 1, @face_for_new_block()))
+    :remove_block => @blocks.truncate(@blocks.size - 1)
+  }
+
+  true
+}
+
+fn Ladder.is_free(self, at: Int) -> Bool { 0 <= at < @blocks.size and not @blocks[at].is_pinched }
+
+// A hand can tip the top block. Any other waits for the one above to land flat against it.
+fn Ladder.is_pushed(self, at: Int) -> Bool {
+  if @blocks[at].is_turning() { return false }
+  at == 0 or (not @blocks[at - 1].is_turning() and @hinge(at - 1).is_folded())
+}
+
+// Until an earlier wave has cleared the block below, that block is in the way.
+fn Ladder.has_room(self, at: Int) -> Bool {
+  at == @hinge_count() or (not @blocks[at + 1].is_turning() and not @hinge(at).has_wave())
+}
+
+// If the last block is still falling, its wave will go on to turn the new one.
+fn Ladder.face_for_new_block(self) -> Face {
+  last = @blocks[@blocks.size - 1]
+  if last.is_turning() { last.goal.other() } else { last.goal }
+}

@@ -1,0 +1,63 @@
+import ./block { half_turn }
+
+fn tumble(edit ladder: Ladder, at: Int) {
+  expect ladder.apply(:topple(at))
+  expect ladder.apply(:swing(at, half_turn))
+}
+
+fn turns(ladder: Ladder) -> List<Int> { ladder.blocks.map(block => Int(block.turn)) }
+
+test "a wave turns each block over, and moves each hinge to its other edge" {
+  var ladder = Ladder(5)
+  expect ladder.is_at_rest() and ladder.hinge(3).edge() == :foot
+  for at in 0..4 {
+    tumble(edit ladder, at)
+    expect ladder.hinge(at).is_folded() and not ladder.is_at_rest()
+  }
+
+  tumble(edit ladder, 4)
+  expect ladder.is_at_rest() and ladder.hinge(each(0..4)).edge() == :head
+  expect turns(ladder) == [1800, 1800, 1800, 1800, 1800]
+}
+
+test "a block can't fall until the one above is quite flat against it" {
+  var ladder = Ladder(5)
+  expect not ladder.allows(:topple(1))
+  expect ladder.apply(:topple(0)) and ladder.apply(:swing(0, 1799))
+  expect not ladder.allows(:topple(1))
+  expect ladder.apply(:swing(0, 500)) and ladder.allows(:topple(1))
+}
+
+test "waves queue up behind a pinched block" {
+  var ladder = Ladder(5)
+  expect ladder.apply(:pinch(2))
+  for at in [0, 1, 0] { tumble(edit ladder, at) }
+  expect turns(ladder) == [0, 1800, 0, 0, 0]
+  expect not ladder.allows(:topple(each(0..5)))
+  expect ladder.apply(:release(2))
+  for at in [2, 3, 1, 4, 2, 3, 4] { tumble(edit ladder, at) }
+  expect ladder.is_at_rest()
+}
+
+test "the top block can be turned back until it has landed" {
+  var ladder = Ladder(5)
+  expect ladder.apply(:topple(0)) and ladder.apply(:swing(0, 700))
+  expect ladder.apply(:turn_top_back) and ladder.apply(:swing(0, 900))
+  expect ladder == Ladder(5)
+  tumble(edit ladder, 0)
+  expect not ladder.allows(:turn_top_back)
+}
+
+test "a block that's added under a falling one is turned by the same wave" {
+  var ladder = Ladder(5)
+  for at in 0..4 { tumble(edit ladder, at) }
+  expect ladder.apply(:topple(4)) and ladder.apply(:add_block)
+  expect ladder.apply(:swing(4, half_turn))
+  tumble(edit ladder, 5)
+  expect ladder.apply(:add_block) and ladder.is_at_rest()
+  expect ladder.blocks.map(block => block.number) == [1, 2, 3, 4, 5, 6, 7]
+}
+
+expect not Ladder(5).allows(:remove_block) and Ladder(6).allows(:remove_block)
+expect not Ladder(12).allows(:add_block) and Ladder(11).allows(:add_block)
+expect not Ladder(5).allows(:pinch(each(-1, 0, 5)))
