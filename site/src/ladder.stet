@@ -2,6 +2,7 @@
 // that the page can do.
 import ./block { Block, Face, Turn }
 import ./hinge { Hinge }
+import ./ribbon { Ribbon, Ticket }
 
 // The performer is five blocks tall, and there are paintings for seven more.
 pub const fewest_blocks = 5
@@ -18,8 +19,10 @@ pub type Move =
   | release(at: Int)
   | add_block
   | remove_block
+  | tuck(ticket: Ticket, ribbon: Ribbon)
+  | pull(ticket: Ticket)
 
-pub type Ladder { pub readonly blocks: List<Block> }
+pub type Ladder { pub readonly blocks: List<Block>, pub readonly tucked: Map<Ticket, Ribbon> }
   claim fewest_blocks <= @blocks.size <= most_blocks
   // The blocks never change order.
   claim every at in 0..@blocks.size { @blocks[at].number == at + 1 }
@@ -29,9 +32,14 @@ pub type Ladder { pub readonly blocks: List<Block> }
       not @blocks[at - 1].is_turning() and @blocks[at - 1].goal == @blocks[at].goal
     }
   }
+  // Each tucked ticket has a ribbon to itself, and that ribbon is part of the ladder.
+  claim every _, ribbon in @tucked { 0 <= ribbon.hinge < @blocks.size - 1 }
+  claim every one, ribbon in @tucked {
+    every other, its_ribbon in @tucked { one == other or ribbon != its_ribbon }
+  }
 
 pub fn Ladder.new(length: Length) -> Ladder {
-  Ladder { blocks: List.filled_by(length, at => Block(at + 1, :first)) }
+  Ladder { blocks: List.filled_by(length, at => Block(at + 1, :first)), tucked: Map() }
 }
 
 pub fn Ladder.top(self) -> Block { @blocks[0] }
@@ -47,6 +55,16 @@ pub fn Ladder.is_at_rest(self) -> Bool {
     and every at in 0..@hinge_count() { not @hinge(at).is_folded() }
 }
 
+// The position of the block that a ribbon lies along now.
+pub fn Ladder.block_under(self, ribbon: Ribbon) -> Int { ribbon.block(@hinge(ribbon.hinge).edge()) }
+
+// Whether a ribbon faces the audience, and isn't shut inside a fold.
+pub fn Ladder.is_in_view(self, ribbon: Ribbon) -> Bool {
+  0 <= ribbon.hinge < @hinge_count()
+    and @blocks[@block_under(ribbon)].shows(ribbon.face())
+    and not @hinge(ribbon.hinge).is_folded()
+}
+
 pub fn Ladder.allows(self, move: Move) -> Bool {
   match move {
     :topple(at) => @is_free(at) and @is_pushed(at) and @has_room(at)
@@ -55,7 +73,9 @@ pub fn Ladder.allows(self, move: Move) -> Bool {
     :pinch(at) => at > 0 and @is_free(at)
     :release(at) => 0 <= at < @blocks.size and @blocks[at].is_pinched
     :add_block => @blocks.size < most_blocks
-    :remove_block => @blocks.size > fewest_blocks
+    :remove_block => @blocks.size > fewest_blocks and not @has_ticket_in_last_hinge()
+    :tuck(ticket, ribbon) => not @tucked.has(ticket) and @is_in_view(ribbon) and @is_vacant(ribbon)
+    :pull(ticket) => @tucked.get(ticket) is some(ribbon) and @is_in_view(ribbon)
   }
 }
 
@@ -76,6 +96,15 @@ pub fn Ladder.apply(edit self, move: Move) -> Bool {
     if (old @blocks)[at].is_pinched { @blocks[at].turn == (old @blocks)[at].turn }
   }
 
+  // A tucked ticket stays with its ribbon until someone pulls it out.
+  claim every ticket: Ticket {
+    @tucked.get(ticket) == match move {
+      :tuck(moved, ribbon) if result and moved == ticket => some(ribbon)
+      :pull(moved) if result and moved == ticket => none
+      else => (old @tucked).get(ticket)
+    }
+  }
+
   if not @allows(move) { return false }
   match move {
     :topple(at) => @blocks[at].goal = @blocks[at].goal.other()
@@ -85,10 +114,18 @@ pub fn Ladder.apply(edit self, move: Move) -> Bool {
     :release(at) => @blocks[at].is_pinched = false
     :add_block => @blocks.push(Block(@blocks.size + 1, @face_for_new_block()))
     :remove_block => @blocks.truncate(@blocks.size - 1)
+    :tuck(ticket, ribbon) => @tucked[ticket] = ribbon
+    :pull(ticket) => _ = @tucked.swap_remove(ticket)
   }
 
   true
 }
+
+fn Ladder.has_ticket_in_last_hinge(self) -> Bool {
+  @tucked.any((_, ribbon) => ribbon.hinge == @hinge_count() - 1)
+}
+
+fn Ladder.is_vacant(self, ribbon: Ribbon) -> Bool { @tucked.all((_, taken) => taken != ribbon) }
 
 fn Ladder.is_free(self, at: Int) -> Bool { 0 <= at < @blocks.size and not @blocks[at].is_pinched }
 

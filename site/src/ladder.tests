@@ -1,4 +1,5 @@
 import ./block { half_turn }
+import ./ribbon { Strand }
 
 fn tumble(edit ladder: Ladder, at: Int) {
   expect ladder.apply(:topple(at))
@@ -61,3 +62,57 @@ test "a block that's added under a falling one is turned by the same wave" {
 expect not Ladder(5).allows(:remove_block) and Ladder(6).allows(:remove_block)
 expect not Ladder(12).allows(:add_block) and Ladder(11).allows(:add_block)
 expect not Ladder(5).allows(:pinch(each(-1, 0, 5)))
+
+const middle_of_third = Ribbon { hinge: 2, strand: :middle }
+
+test "a ticket vanishes to the back of the next block, and the next wave brings it back" {
+  var ladder = Ladder(5)
+  expect ladder.apply(:tuck(:gold, middle_of_third))
+  expect ladder.block_under(middle_of_third) == 3
+  for at in 0..5 { tumble(edit ladder, at) }
+  expect ladder.block_under(middle_of_third) == 2 and not ladder.allows(:pull(:gold))
+  for at in 0..5 { tumble(edit ladder, at) }
+  expect ladder.apply(:pull(:gold)) and ladder.tucked.is_empty()
+}
+
+test "the front shows two ribbons and one by turns, in either outfit" {
+  var ladder = Ladder(5)
+  expect ribbons_in_view(ladder) == [2, 1, 2, 1, 0]
+  for at in 0..5 { tumble(edit ladder, at) }
+  expect ribbons_in_view(ladder) == [0, 1, 2, 1, 2]
+}
+
+fn ribbons_in_view(ladder: Ladder) -> List<Int> {
+  var counts = List.filled(ladder.blocks.size, 0)
+  for at in 0..ladder.hinge_count() {
+    for strand in Strand.all {
+      found = Ribbon { hinge: at, strand }
+      if ladder.is_in_view(found) { counts[ladder.block_under(found)] += 1 }
+    }
+  }
+
+  counts
+}
+
+test "a ticket can't be reached inside a fold" {
+  var ladder = Ladder(5)
+  expect ladder.apply(:tuck(:gold, middle_of_third))
+  for at in 0..3 { tumble(edit ladder, at) }
+  expect not ladder.allows(:pull(:gold))
+}
+
+test "a ticket needs an empty ribbon that's in view" {
+  var ladder = Ladder(5)
+  expect not ladder.allows(:tuck(:gold, Ribbon { hinge: each(-2, 1, 4), strand: :left }))
+  expect ladder.apply(:tuck(:gold, middle_of_third))
+  expect not ladder.allows(:tuck(:rose, middle_of_third))
+  expect not ladder.allows(:tuck(:gold, Ribbon { hinge: 0, strand: :left }))
+}
+
+test "the last block stays on while one of its ribbons has a ticket" {
+  var ladder = Ladder(6)
+  expect ladder.apply(:tuck(:gold, middle_of_third))
+  expect ladder.apply(:tuck(:mint, Ribbon { hinge: 4, strand: :left }))
+  expect not ladder.allows(:remove_block)
+  expect ladder.apply(:pull(:mint)) and ladder.allows(:remove_block)
+}
