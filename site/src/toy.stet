@@ -1,0 +1,115 @@
+// The ladder in motion. Gravity and the hand only propose moves here, and the ladder's rules
+// decide, so a slip in this file can spoil the timing but can't break a rule.
+import ./block { Block, Face, Turn, half_turn }
+import ./ladder { Ladder, Length, Move }
+import ./ribbon { Ticket }
+
+// Someone who hammers on the button shouldn't have long to wait for the ladder to catch up.
+const most_tips_waiting = 4
+
+// Time passes in short steps, so that a wave runs at the same pace on any screen.
+const longest_step_ms = 4.0
+
+// Speeds are in tenths of a degree for each millisecond.
+const grip_speed = 12.0
+
+pub type Toy {
+  pub readonly ladder: Ladder,
+  tips_waiting: Int = 0,
+  // While a hand holds the top block, this is the angle that it's pulling the block toward.
+  grip: Turn? = none,
+}
+
+pub fn Toy.new(length: Length) -> Toy { Toy { ladder: Ladder(length) } }
+
+pub fn Toy.apply(edit self, move: Move) -> Bool { @ladder.apply(move) }
+
+pub fn Toy.is_moving(self) -> Bool { @grip is not none or @tips_waiting > 0 or can_fall(@ladder) }
+
+// Whether waves have piled up behind a pinch, all the way to the top block.
+pub fn Toy.is_backed_up(self) -> Bool { not @ladder.allows(:topple(0)) and not can_fall(@ladder) }
+
+// Tips the top block as soon as there's room.
+pub fn Toy.tip(edit self) {
+  if @grip is none { @tips_waiting = min(@tips_waiting + 1, most_tips_waiting) }
+}
+
+pub fn Toy.hold_top(edit self, angle: Turn) {
+  @grip = angle
+  @tips_waiting = 0
+}
+
+// The top block goes to whichever face the hand was nearer, even if the block had lagged behind.
+pub fn Toy.let_go(edit self) {
+  angle = @grip.take() else return
+  @head_for(if angle * 2 < half_turn { :first } else { :second })
+}
+
+// Lets every wave run out, and has the ladder end with the ticket's side toward the audience.
+pub fn Toy.find(edit self, ticket: Ticket) {
+  face = @ladder.tucked.get(ticket)?.face() else return
+  for at in 0..@ladder.blocks.size { _ = @ladder.apply(:release(at)) }
+  @grip = none
+  @head_for(face)
+}
+
+// Lets time pass, and returns the positions of the blocks that landed.
+pub fn Toy.advance(edit self, ms: F64) -> List<Int> {
+  var landed = List<Int>()
+  steps = (ms / longest_step_ms).ceil().to_int_clamped(0)
+  for _ in 0..steps {
+    @work_the_top()
+    for at in 0..@ladder.blocks.size {
+      if at > 0 { _ = @ladder.apply(:topple(at)) }
+      has_swung = @ladder.apply(:swing(at, @swing_in(at, ms / F64(steps))))
+      if has_swung and not @ladder.blocks[at].is_turning() { landed.push(at) }
+    }
+  }
+
+  landed
+}
+
+fn Toy.head_for(edit self, face: Face) {
+  @tips_waiting = 0
+  if @ladder.top().goal != face and not @ladder.apply(:turn_top_back) { @tips_waiting = 1 }
+}
+
+fn Toy.work_the_top(edit self) {
+  if @grip is some(angle) {
+    follow_hand(edit @ladder, angle)
+  } else if @tips_waiting > 0 {
+    if @ladder.apply(:topple(0)) { @tips_waiting -= 1 }
+    if @is_backed_up() { @tips_waiting = 0 }
+  }
+}
+
+fn follow_hand(edit ladder: Ladder, angle: Turn) {
+  top = ladder.top()
+  wanted: Face = if angle < top.turn { :first } else { :second }
+  if angle == top.turn or wanted == top.goal { return }
+  _ = ladder.apply(if top.is_turning() { :turn_top_back } else { :topple(0) })
+}
+
+// How far a block would turn in this much time.
+fn Toy.swing_in(self, at: Int, ms: F64) -> Turn {
+  block = @ladder.blocks[at]
+  if at > 0 { return distance(falling_speed(block), ms) }
+  angle = @grip else return distance(tipping_speed(block), ms)
+  min(distance(grip_speed, ms), (angle - block.turn).abs())
+}
+
+fn distance(speed: F64, ms: F64) -> Turn { (speed * ms).round().to_int_clamped(1, half_turn) }
+
+// A block topples like an upside-down pendulum, which trades its height for speed.
+fn falling_speed(block: Block) -> F64 { (8.0 + 55.0 * (1.0 - radians_done(block).cos())).sqrt() }
+
+// A wrist starts gently, and eases off a little before the block lands.
+fn tipping_speed(block: Block) -> F64 { 1.5 + 4.5 * (0.8 * radians_done(block)).sin() }
+
+fn radians_done(block: Block) -> F64 { (F64(half_turn - block.turn_left()) / 10.0).to_radians() }
+
+fn can_fall(ladder: Ladder) -> Bool {
+  any at in 0..ladder.blocks.size {
+    ladder.allows(:swing(at, 1)) or (at > 0 and ladder.allows(:topple(at)))
+  }
+}

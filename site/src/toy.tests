@@ -1,0 +1,102 @@
+import ./ribbon { Ribbon, Strand }
+
+fn rests_on(toy: Toy, face: Face) -> Bool {
+  not toy.is_moving() and toy.ladder.blocks.all(block => block.shows(face))
+}
+
+test "one tip lands each block once, from the top down" {
+  var toy = Toy(6)
+  toy.tip()
+  expect toy.advance(2500.0) == [0, 1, 2, 3, 4, 5]
+  expect rests_on(toy, :second)
+}
+
+test "a second wave sets off while the first is still falling" {
+  var toy = Toy(12)
+  toy.tip()
+  toy.tip()
+  landed = toy.advance(2000.0)
+  expect landed.count(at => at == 1) == 2 and not landed.has(11)
+  _ = toy.advance(4000.0)
+  expect rests_on(toy, :first)
+}
+
+fn wave_time(frame_ms: F64) -> F64 {
+  var toy = Toy(6), elapsed = 0.0
+  toy.tip()
+  while toy.is_moving() {
+    _ = toy.advance(frame_ms)
+    elapsed += frame_ms
+  }
+
+  elapsed
+}
+
+test "a wave takes the same time on any screen, to within the slowest one's frame" {
+  expect wave_time(each(4.2, 8.3, 50.0)).is_near(wave_time(16.7), 50.0)
+}
+
+test "tips that have no room behind a pinch are dropped" {
+  var toy = Toy(5)
+  expect toy.apply(:pinch(1))
+  for _ in 0..4 { toy.tip() }
+  expect toy.advance(3000.0) == [0] and toy.is_backed_up() and not toy.is_moving()
+  expect toy.apply(:release(1))
+  expect toy.advance(3000.0) == [1, 2, 3, 4]
+}
+
+test "the top block follows a hand, and then falls to the nearer face" {
+  (angle, face) = each((899, Face.first), (900, Face.second))
+  var toy = Toy(5)
+  toy.hold_top(1500)
+  _ = toy.advance(500.0)
+  toy.hold_top(angle)
+  expect toy.advance(500.0) == [] and toy.ladder.top().turn == angle
+  toy.let_go()
+  _ = toy.advance(3000.0)
+  expect rests_on(toy, face)
+}
+
+test "a flick counts even if it's over before the next frame" {
+  var toy = Toy(5)
+  toy.hold_top(half_turn)
+  toy.let_go()
+  _ = toy.advance(3000.0)
+  expect rests_on(toy, :second)
+}
+
+type Position = Int where 0 <= it < 8
+
+type Play =
+  | tip
+  | hold(Turn)
+  | let_go
+  | pinch(Position)
+  | release(Position)
+  | add
+  | remove
+  | wait(u8)
+
+fn play(edit toy: Toy, step: Play) {
+  match step {
+    :tip => toy.tip()
+    :hold(angle) => toy.hold_top(angle)
+    :let_go => toy.let_go()
+    :pinch(at) => _ = toy.apply(:pinch(at))
+    :release(at) => _ = toy.apply(:release(at))
+    :add => _ = toy.apply(:add_block)
+    :remove => _ = toy.apply(:remove_block)
+    :wait(time) => _ = toy.advance(F64(time) * 4.0)
+  }
+}
+
+test "a ticket is found after any play" (hinge: Position, strand: Strand, steps: List<Play>) {
+  var toy = Toy(9)
+  if hinge % 2 == 1 { toy.tip() }
+  _ = toy.advance(3000.0)
+  expect toy.apply(:tuck(:rose, Ribbon { hinge, strand }))
+  for step in steps { play(edit toy, step) }
+  toy.find(:rose)
+  _ = toy.advance(8000.0)
+  expect not toy.is_moving() and toy.apply(:pull(:rose))
+}
