@@ -1,18 +1,9 @@
-import ./outfit { Outfit }
-import ./painting { Painting }
+import ./playbill { Masthead }
+import ./stage { Stage }
 
 view Page() {
-  <main class="row">
-    for shown in Outfit.all {
-      <section aria-label={shown.title} style.width="200px">
-        for at in 0..12 {
-          <Painting
-            outfit={shown}
-            face={if Int(shown) % 2 == 0 { :first } else { :second }}
-            at={at}
-          />
-        }
-      </section>
-    }
+  <main class="theater light">
+    <Masthead/>
+    <Stage/>
   </main>
 }

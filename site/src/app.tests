@@ -1,6 +1,39 @@
-import test_tabs { css, open_tab }
+import test_tabs { css, open_tab, wait }
+import ./audience { headline, paintings, placement }
 
-test "an outfit is painted across five blocks" with test_tabs {
+with test_tabs
+
+test "a tip changes the whole costume, and another changes it back" {
   tab = open_tab("/")
-  expect tab.count(css("image[href='/art/mermaid.svg']")) == 5
+  expect headline(tab) == "Presenting the Ringmaster"
+  tab.click("Tip the top")
+  wait(950ms)
+  expect headline(tab) == "Quick change!"
+  expect paintings(tab).join(" ") == "sorceress sorceress falling ringmaster ringmaster props-first"
+  wait(2s)
+  expect headline(tab) == "Presenting the Sorceress"
+  expect paintings(tab).join(" ") == "sorceress ".repeat(5) + "props-second"
+  tab.click("Tip the top")
+  wait(3s)
+  expect paintings(tab).join(" ") == "ringmaster ".repeat(5) + "props-first"
+}
+
+test "each block ends up where it began, with its own slice of the painting" {
+  tab = open_tab("/")
+  expect placement(tab, 4).contains("3.09em, 0em) rotateX(0deg)")
+  tab.click("Tip the top")
+  wait(3s)
+  expect placement(tab, 3).contains("2.06em, 0em) rotateX(-180deg)")
+  expect placement(tab, 4).contains("3.09em, 0em) rotateX(180deg)")
+  expect tab.attribute(css(".spotlight .block-4 .second .painting"), "viewBox") == "0 300 160 100"
+}
+
+test "a double click sends two waves down together" {
+  tab = open_tab("/")
+  tab.double_click("Tip the top")
+  wait(1680ms)
+  expect headline(tab) == "2 waves at once!"
+  expect paintings(tab).join(" ") == "ringmaster ringmaster falling sorceress sorceress falling"
+  wait(2s)
+  expect headline(tab) == "Presenting the Ringmaster"
 }

@@ -1,8 +1,8 @@
 // The ladder and its rules. `apply` is the only way to change one, so its claims cover everything
 // that the page can do.
 import ./block { Block, Face, Turn }
-import ./hinge { Hinge }
-import ./ribbon { Ribbon, Ticket }
+import ./hinge { Hinge, inner_face }
+import ./ribbon { Ribbon, Strand, Ticket }
 
 // The performer is five blocks tall, and there are paintings for seven more.
 pub const fewest_blocks = 5
@@ -57,6 +57,22 @@ pub fn Ladder.is_at_rest(self) -> Bool {
 
 // The position of the block that a ribbon lies along now.
 pub fn Ladder.block_under(self, ribbon: Ribbon) -> Int { ribbon.block(@hinge(ribbon.hinge).edge()) }
+
+// One face of a block belongs to the hinge below it, and the other to the hinge above.
+pub fn Ladder.ribbons_on(self, at: Int, face: Face) -> List<Ribbon> {
+  claim every ribbon: Ribbon {
+    result.has(ribbon)
+      == (0 <= ribbon.hinge < @hinge_count()
+        and @block_under(ribbon) == at
+        and ribbon.face() == face)
+  }
+
+  owner = if inner_face(at) == face { at } else { at - 1 }
+  if not (0 <= owner < @hinge_count()) { return [] }
+  middle = Ribbon { hinge: owner, strand: :middle }
+  if @block_under(middle) == at { return [middle] }
+  [Ribbon { ..middle, strand: :left }, Ribbon { ..middle, strand: :right }]
+}
 
 // Whether a ribbon faces the audience, and isn't shut inside a fold.
 pub fn Ladder.is_in_view(self, ribbon: Ribbon) -> Bool {

@@ -1,5 +1,4 @@
 import ./block { half_turn }
-import ./ribbon { Strand }
 
 fn tumble(edit ladder: Ladder, at: Int) {
   expect ladder.apply(:topple(at))

@@ -1,0 +1,56 @@
+// The ladder on its trapeze. Each block is a box that CSS turns in three dimensions.
+import ./block { Face }
+import ./geometry { Pose, block_height }
+import ./painting { Painting }
+import ./show
+
+// `yaw` is how far the whole ladder is turned to one side, in degrees.
+pub view Rig(yaw: F64) {
+  <div class="rig" style.--blocks={show.ladder.blocks.size}>
+    <div class="chain" style.transform="rotateY({yaw}deg)">
+      <div class="trapeze"></div>
+      for at, pose in show.poses key at {
+        <Slab at={at} pose={pose}/>
+      }
+    </div>
+  </div>
+}
+
+view Slab(at: Int, pose: Pose) {
+  (y, z) = (in_ems(pose.center.y), in_ems(pose.center.z))
+
+  <div
+    class="block block-{at + 1}"
+    style.transform="translate3d(0, {y}em, {z}em) rotateX({0.0 - pose.tilt}deg)"
+  >
+    <div class="rim head"></div>
+    <div class="rim foot"></div>
+    <div class="rim left"></div>
+    <div class="rim right"></div>
+    for face in Face.all {
+      <PaintedFace at={at} face={face} shade={shade(pose, face)}/>
+    }
+  </div>
+}
+
+view PaintedFace(at: Int, face: Face, shade: F64) {
+  live ribbons = show.ladder.ribbons_on(at, face)
+
+  <div class="face {face.name}">
+    <Painting outfit={show.paintwork.outfit(face)} face={face} at={at}/>
+    <span class="stamp" aria-hidden="true">{at + 1}</span>
+    for ribbon in @ribbons key ribbon.strand {
+      <div class="ribbon {ribbon.strand.name}"></div>
+    }
+    <div class="shade" style.opacity={shade}></div>
+  </div>
+}
+
+// In rig.css, a block is 1em high.
+fn in_ems(length: F64) -> F64 { (length / block_height).round_to(4) }
+
+// The light is in front and a little above, so a face darkens as it turns toward the floor.
+fn shade(pose: Pose, face: Face) -> F64 {
+  downward = pose.tilt.to_radians().sin() * (if face == :first { 1.0 } else { -1.0 })
+  (if downward > 0.0 { 0.65 * downward } else { -0.15 * downward }).round_to(2)
+}

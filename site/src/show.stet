@@ -1,0 +1,32 @@
+// The state of the show, and the clock that runs it.
+import ./geometry
+import ./outfit { Paintwork }
+import ./toy { Toy }
+
+const opening_length = 6
+
+// A hidden tab gets no frames, and the wave should still be there when the audience comes back.
+const longest_frame_ms = 50.0
+
+var plaything = Toy(opening_length)
+
+pub var paintwork = Paintwork()
+
+pub live ladder = @plaything.ladder
+pub live poses = geometry.poses(@ladder)
+pub live is_moving = @plaything.is_moving()
+
+pub fn tip() { @plaything.tip() }
+
+task run_clock {
+  run while @is_moving
+
+  var last_frame = await Window.next_frame()
+  loop {
+    now = await Window.next_frame()
+    pass_time(min(now - last_frame, longest_frame_ms))
+    last_frame = now
+  }
+}
+
+fn pass_time(ms: F64) { _ = @plaything.advance(ms) }

@@ -1,0 +1,82 @@
+.stage {
+  --curtain-width: clamp(10px, 4.5vw, 110px);
+  position: relative;
+  display: grid;
+  grid-template: minmax(0, 1fr) auto / minmax(0, 1fr);
+  overflow: clip;
+  background: #1b0d1d;
+  color: var(--paper);
+}
+
+.scene {
+  display: grid;
+  grid-template-columns: 1fr 2.1fr 1fr;
+  padding: 0 calc(var(--curtain-width) + 1.5vw);
+  background:
+    radial-gradient(ellipse 24% 3.5% at 50% 100%, #ffd98a66, transparent),
+    conic-gradient(from 166deg at 50% -45%, transparent, #ffe2a81f 4deg 24deg, transparent 28deg),
+    radial-gradient(ellipse 55% 70% at 50% 45%, #4d2245, transparent);
+  isolation: isolate;
+}
+
+.spotlight {
+  position: relative;
+  z-index: 1;
+  grid-column: 2;
+  container-type: size;
+}
+
+.curtain, .valance {
+  position: absolute;
+  background: repeating-linear-gradient(90deg, #4d0b17, var(--velvet) 9px, #b72a35 14px, #4d0b17 26px);
+  pointer-events: none;
+}
+
+.curtain {
+  inset-block: 0;
+  width: var(--curtain-width);
+  box-shadow: 0 0 28px 6px #000a, inset 0 -220px 120px -80px #0008;
+}
+
+.curtain.left { left: 0; border-bottom-right-radius: 70% 75%; }
+.curtain.right { right: 0; border-bottom-left-radius: 70% 75%; }
+
+.valance {
+  inset: 0 0 auto;
+  height: 28px;
+  background: radial-gradient(ellipse 54% 100% at 50% 0, #4d0b17, #b72a35 45%, #6d1220 62%, var(--velvet) 86%, var(--brass) 89% 96%, transparent 99%) 50% 0 / 92px 100%;
+  filter: drop-shadow(0 4px 5px #000a);
+}
+
+/* The row of dots along its top is the footlights. */
+.apron {
+  z-index: 1;
+  display: flex;
+  align-items: center;
+  gap: .5rem .75rem;
+  min-height: 6rem;
+  padding: 1.4rem 2rem .8rem;
+  border-top: 3px solid var(--brass);
+  background:
+    radial-gradient(circle, #fff6d6 2.5px, #ffcf6655 4px, transparent 8px) 50% 2px / 34px 16px repeat-x,
+    linear-gradient(#45200f, #26100c);
+}
+
+.words { flex: 1; }
+.words p { margin: 0; }
+.headline { font: italic 600 1.55rem / 1.2 var(--font-heading); }
+
+.apron button {
+  height: 3rem;
+  padding: 0 1.3rem;
+  border: 1px solid var(--brass);
+  border-radius: 2rem;
+  background: transparent;
+  color: var(--paper);
+  font: 700 1.15rem var(--font-heading);
+  outline-color: var(--paper);
+}
+
+.apron button:hover { background: #ffffff1c; }
+.apron button.tip { background: linear-gradient(#ffe49a, var(--brass)); color: var(--ink); }
+.apron button.tip:hover { filter: brightness(1.08); }

@@ -1,0 +1,27 @@
+// The toy theater that the ladder hangs in.
+import ./narration
+import ./rig { Rig }
+import ./show
+
+const yaw = -24.0
+
+pub view Stage() {
+  <section class="stage" id="stage" aria-label="Stage">
+    <div class="scene">
+      <div class="spotlight"><Rig yaw={yaw}/></div>
+    </div>
+    <div class="curtain left"></div>
+    <div class="curtain right"></div>
+    <div class="valance"></div>
+    <Apron/>
+  </section>
+}
+
+view Apron() {
+  <footer class="apron">
+    <div class="words">
+      <p class="headline" role="status">{narration.headline(show.ladder, show.paintwork)}</p>
+    </div>
+    <button class="tip" on.click={show.tip()}>"Tip the top"</button>
+  </footer>
+}
