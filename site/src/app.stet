@@ -1,9 +1,10 @@
-import ./playbill { Masthead }
+import ./playbill { Masthead, Playbill }
 import ./stage { Stage }
 
 view Page() {
   <main class="theater light">
     <Masthead/>
     <Stage/>
+    <Playbill/>
   </main>
 }

@@ -1,10 +1,11 @@
-import test_tabs { css, open_tab, wait }
-import ./audience { headline, paintings, placement }
+import test_tabs { css, wait }
+import ./audience { headline, paintings, placement, take_a_seat }
 
 with test_tabs
 
 test "a tip changes the whole costume, and another changes it back" {
-  tab = open_tab("/")
+  set_time_limit(120s)
+  tab = take_a_seat()
   expect headline(tab) == "Presenting the Ringmaster"
   tab.click("Tip the top")
   wait(950ms)
@@ -19,7 +20,8 @@ test "a tip changes the whole costume, and another changes it back" {
 }
 
 test "each block ends up where it began, with its own slice of the painting" {
-  tab = open_tab("/")
+  set_time_limit(120s)
+  tab = take_a_seat()
   expect placement(tab, 4).contains("3.09em, 0em) rotateX(0deg)")
   tab.click("Tip the top")
   wait(3s)
@@ -29,7 +31,8 @@ test "each block ends up where it began, with its own slice of the painting" {
 }
 
 test "a double click sends two waves down together" {
-  tab = open_tab("/")
+  set_time_limit(120s)
+  tab = take_a_seat()
   tab.double_click("Tip the top")
   wait(1680ms)
   expect headline(tab) == "2 waves at once!"

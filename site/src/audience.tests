@@ -1,7 +1,16 @@
 // What someone in the audience can see, read back from the page for the page tests.
-import test_tabs { BrowserTab, css }
+import test_tabs { BrowserTab, css, open_tab }
+
+// Tests that run in Chromium pay for every frame, so the page gets fewer than usual.
+pub fn take_a_seat() -> BrowserTab {
+  tab = open_tab("/")
+  tab.set_frame_rate(25)
+  tab
+}
 
 pub fn headline(tab: BrowserTab) -> Text { tab.texts(css(".headline")).join("") }
+
+pub fn hint(tab: BrowserTab) -> Text { tab.texts(css(".hint")).join("") }
 
 pub fn placement(tab: BrowserTab, number: Int) -> Text {
   tab.attribute(css(".spotlight .block-{number}"), "style") else ""

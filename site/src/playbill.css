@@ -27,9 +27,52 @@ h1 em {
   text-transform: none;
 }
 
+.playbill { padding: 0 1.5rem 1rem; }
+
+.act {
+  display: flex;
+  flex-wrap: wrap;
+  align-items: center;
+  justify-content: space-between;
+  gap: .5rem;
+  padding: .7rem 0;
+  border-top: 1px solid var(--rule);
+}
+
+.act:first-child { border-top: 4px double var(--rule); }
+
+h2 {
+  margin: 0;
+  color: var(--velvet);
+  font: 700 1.05rem var(--font-heading);
+}
+
+.stepper, .pegs {
+  display: flex;
+  flex-wrap: wrap;
+  align-items: center;
+  gap: .25rem;
+}
+
+.length { width: 5.9rem; font-weight: 600; text-align: center; }
+
+.stepper button, .pegs button {
+  width: 1.8rem;
+  min-width: 0;
+  height: 1.8rem;
+  min-height: 0;
+  padding: 0;
+  border-radius: 50%;
+}
+
+.pegs [aria-pressed="true"] { background: var(--velvet); color: var(--paper); }
+
 @media (max-width: 860px) {
   .masthead { padding: .5rem; }
   .billing { display: none; }
+  .playbill { max-width: 32rem; margin: auto; }
+  .act:first-child { border: 0; }
+  .stepper button, .pegs button { width: 2.4rem; height: 2.4rem; }
   h1 { font-size: .8rem; letter-spacing: .15em; }
   h1 em { display: inline; font-size: 1.7rem; }
 }

@@ -1,8 +1,68 @@
 // The bill beside the stage, which has the title and the rest of the controls.
+import icons { Icon }
+import ./ladder { fewest_blocks }
+import ./show
 
 pub view Masthead() {
   <header class="masthead">
     <p class="billing">"Twice nightly, in wood and ribbon"</p>
     <h1>"The " <em>"Quick Change"</em> " Ladder"</h1>
   </header>
+}
+
+pub view Playbill() {
+  <div class="playbill">
+    <Act title="Build it taller"><Length/></Act>
+    <Act title="Pinch a block"><Pegs/></Act>
+  </div>
+}
+
+view Act(title: Str, children: view()) {
+  <section class="act">
+    <h2>{title}</h2>
+    children()
+  </section>
+}
+
+view Length() {
+  live count = show.ladder.blocks.size
+  live can_remove = show.ladder.allows(:remove_block)
+
+  <div class="stepper">
+    <button
+      class="icon"
+      aria-label="Remove a block"
+      aria-disabled={not @can_remove}
+      on.click={show.attempt(:remove_block)}
+    >
+      <Icon name={icons.minus}/>
+    </button>
+    <output class="length">"{@count} blocks"</output>
+    <button
+      class="icon"
+      aria-label="Add a block"
+      aria-disabled={not show.ladder.allows(:add_block)}
+      on.click={show.attempt(:add_block)}
+    >
+      <Icon name={icons.plus}/>
+    </button>
+  </div>
+  if @count > fewest_blocks and not @can_remove {
+    <small>"The last block stays on while its ribbons hold a ticket."</small>
+  }
+}
+
+view Pegs() {
+  <div class="pegs">
+    for at, block in show.ladder.blocks {
+      if at == 0 { continue }
+      <button
+        aria-label="Pinch block {block.number}"
+        aria-pressed={block.is_pinched}
+        on.click={show.toggle_pinch(at)}
+      >
+        {block.number}
+      </button>
+    }
+  </div>
 }

@@ -37,7 +37,13 @@
 .block {
   inset: -.5em -.8em;
   will-change: transform;
+  touch-action: none;
+  cursor: pointer;
+  -webkit-tap-highlight-color: transparent;
 }
+
+.block-1 { cursor: grab; }
+.block-1:active { cursor: grabbing; }
 
 .face {
   inset: 0;
@@ -106,3 +112,11 @@
 .ribbon.left { left: .27em; }
 .ribbon.middle { left: .8em; background-color: var(--middle-ribbon); }
 .ribbon.right { left: 1.33em; }
+
+.peg {
+  position: absolute;
+  top: .39em;
+  left: 1.38em;
+  width: .78em;
+  filter: drop-shadow(0 .015em .015em #0008);
+}

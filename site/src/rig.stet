@@ -1,6 +1,7 @@
 // The ladder on its trapeze. Each block is a box that CSS turns in three dimensions.
 import ./block { Face }
 import ./geometry { Pose, block_height }
+import ./hand
 import ./painting { Painting }
 import ./show
 
@@ -22,6 +23,11 @@ view Slab(at: Int, pose: Pose) {
   <div
     class="block block-{at + 1}"
     style.transform="translate3d(0, {y}em, {z}em) rotateX({0.0 - pose.tilt}deg)"
+    on.pointerdown={hand.press(at, event)}
+    // With a handler here, a drag goes on after the pointer has left the block.
+    on.pointermove={hand.move(event)}
+    on.pointerup={hand.lift(event)}
+    on.pointercancel={hand.cancel(event)}
   >
     <div class="rim head"></div>
     <div class="rim foot"></div>
@@ -43,7 +49,16 @@ view PaintedFace(at: Int, face: Face, shade: F64) {
       <div class="ribbon {ribbon.strand.name}"></div>
     }
     <div class="shade" style.opacity={shade}></div>
+    if show.ladder.allows(:release(at)) { <Peg/> }
   </div>
+}
+
+view Peg() {
+  <svg class="peg" viewBox="0 0 72 20" aria-hidden="true">
+    <path d="M1 6q0-4 5-4h62q3 0 3 3v10q0 3-3 3H6q-5 0-5-4z" fill="#f0cf9a" stroke="#5b3a1c"/>
+    <path d="M8 7h18M12 13h12M46 8h20M50 13h13" stroke="#cfa162" stroke-linecap="round"/>
+    <path d="M33 1v18M37 1v18M41 1v18" stroke="#6e7686" stroke-width="2.5" stroke-linecap="round"/>
+  </svg>
 }
 
 // In rig.css, a block is 1em high.

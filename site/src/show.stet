@@ -1,5 +1,8 @@
 // The state of the show, and the clock that runs it.
+import ./block { Turn }
 import ./geometry
+import ./ladder { Move }
+import ./narration
 import ./outfit { Paintwork }
 import ./toy { Toy }
 
@@ -15,8 +18,21 @@ pub var paintwork = Paintwork()
 pub live ladder = @plaything.ladder
 pub live poses = geometry.poses(@ladder)
 pub live is_moving = @plaything.is_moving()
+pub live is_backed_up = @plaything.is_backed_up()
+pub live caption = narration.caption(@plaything, @paintwork)
 
 pub fn tip() { @plaything.tip() }
+
+pub fn hold_top(angle: Turn) { @plaything.hold_top(angle) }
+
+pub fn let_go() { @plaything.let_go() }
+
+// Does nothing if the rules refuse the move.
+pub fn attempt(move: Move) { _ = @plaything.apply(move) }
+
+pub fn toggle_pinch(at: Int) {
+  attempt(if @ladder.allows(:release(at)) { :release(at) } else { :pinch(at) })
+}
 
 task run_clock {
   run while @is_moving

@@ -65,6 +65,7 @@
 .words { flex: 1; }
 .words p { margin: 0; }
 .headline { font: italic 600 1.55rem / 1.2 var(--font-heading); }
+.hint { color: #e6cfa8; font-size: .9rem; line-height: 1.3; }
 
 .apron button {
   height: 3rem;

@@ -1,5 +1,4 @@
 // The toy theater that the ladder hangs in.
-import ./narration
 import ./rig { Rig }
 import ./show
 
@@ -20,8 +19,11 @@ pub view Stage() {
 view Apron() {
   <footer class="apron">
     <div class="words">
-      <p class="headline" role="status">{narration.headline(show.ladder, show.paintwork)}</p>
+      <p class="headline" role="status">{show.caption.headline}</p>
+      <p class="hint">{show.caption.hint}</p>
     </div>
-    <button class="tip" on.click={show.tip()}>"Tip the top"</button>
+    <button class="tip" aria-disabled={show.is_backed_up} on.click={show.tip()}>
+      "Tip the top"
+    </button>
   </footer>
 }

@@ -1,0 +1,60 @@
+// What a mouse or a finger does to the blocks.
+import ./block { Turn, half_turn }
+import ./show
+
+// A press that moves fewer pixels than this is a click.
+const shortest_drag = 6.0
+const pixels_for_half_turn = 150.0
+
+// A press on the top block. `from` is where the block stood when it began.
+data Press { pointer: Int, y: F64, from: Turn, is_drag: Bool = false }
+
+var held: Press? = none
+
+// A pinch takes hold as the pointer goes down, so that it can catch a block in midair.
+pub fn press(at: Int, event: PointerEvent) {
+  if event.button != 0 { return }
+  if at > 0 {
+    show.toggle_pinch(at)
+  } else if @held is none {
+    @held = Press { pointer: event.id, y: event.client_y, from: show.ladder.top().turn }
+  }
+}
+
+// A drag either up or down turns the block over, and coming back turns it back.
+pub fn move(event: PointerEvent) {
+  current = press_by(event) else return
+  pixels = (event.client_y - current.y).abs()
+  if pixels < shortest_drag and not current.is_drag { return }
+  @held = Press { ..current, is_drag: true }
+  direction = if current.from * 2 < half_turn { 1.0 } else { -1.0 }
+  angle = F64(current.from) + direction * pixels * F64(half_turn) / pixels_for_half_turn
+  show.hold_top(angle.to_int_clamped(0, half_turn))
+}
+
+pub fn lift(event: PointerEvent) {
+  current = press_by(event) else return
+  open_hand()
+  if not current.is_drag { show.tip() }
+}
+
+pub fn cancel(event: PointerEvent) {
+  if press_by(event) is not none { open_hand() }
+}
+
+// A button that's let go in another window is never reported.
+task let_go_on_leaving {
+  loop {
+    await Window.wait_for(["blur"])
+    open_hand()
+  }
+}
+
+fn press_by(event: PointerEvent) -> Press? {
+  if @held?.pointer == event.id { @held } else { none }
+}
+
+fn open_hand() {
+  @held = none
+  show.let_go()
+}

@@ -1,0 +1,47 @@
+import test_tabs { css, open_blank_tab, wait }
+import ./audience { headline, placement, take_a_seat }
+
+with test_tabs
+
+fn block_number(number: Int) -> Text { css(".spotlight .block-{number}") }
+
+test "a click tips the top block, and pinches or frees any other" {
+  tab = take_a_seat()
+  tab.click(block_number(3))
+  tab.click(block_number(1))
+  wait(2s)
+  expect headline(tab) == "Holding 1 wave"
+  tab.click(block_number(3))
+  wait(2s)
+  expect headline(tab) == "Presenting the Sorceress"
+}
+
+test "the top block follows a drag, and falls back if it's dropped early" {
+  set_time_limit(120s)
+  tab = take_a_seat()
+  tab.point_at(block_number(1), 50, 30)
+  tab.pointer_down()
+  tab.point_at(block_number(1), 50, 80)
+  wait(500ms)
+  expect placement(tab, 1).contains("rotateX(-60deg)")
+  tab.pointer_up()
+  wait(1s)
+  expect headline(tab) == "Presenting the Ringmaster"
+}
+
+test "one finger can pinch while another drags, and an interrupted drag lets go" {
+  set_time_limit(120s)
+  tab = open_blank_tab()
+  tab.add_touch_screen()
+  tab.visit("/")
+  tab.set_frame_rate(25)
+  tab.finger_down(block_number(1), 50, 30)
+  tab.finger_down(block_number(5), 50, 50, finger: 2)
+  tab.finger_up(finger: 2)
+  tab.finger_move(block_number(1), 50, 130)
+  wait(2s)
+  expect headline(tab) == "Quick change!"
+  tab.cancel_touch()
+  wait(2s)
+  expect headline(tab) == "Holding 1 wave"
+}
