@@ -1,6 +1,7 @@
 // What the page says about the ladder.
 import ./ladder { Ladder }
 import ./outfit { Paintwork }
+import ./ribbon { Ribbon, Strand, Ticket }
 import ./toy { Toy }
 
 pub data Caption { headline: Text, hint: Text }
@@ -10,13 +11,54 @@ pub fn caption(toy: Toy, paintwork: Paintwork) -> Caption {
   if toy.is_moving() { while_falling(toy.ladder) } else { while_held(toy) }
 }
 
+pub fn while_tucking(ladder: Ladder, ticket: Ticket) -> Caption {
+  has_room = any hinge in 0..ladder.hinge_count() {
+    Strand.all.any(strand => ladder.allows(:tuck(ticket, Ribbon { hinge, strand })))
+  }
+
+  Caption {
+    headline: "Pick a ribbon, any ribbon",
+    hint: if has_room {
+      "Click one that's lit, to tuck the {ticket.name} ticket under it."
+    } else {
+      "No empty ribbon is in view. Let the ladder hang open first."
+    },
+  }
+}
+
+pub fn whereabouts(ladder: Ladder, ticket: Ticket) -> Text {
+  ribbon = ladder.tucked.get(ticket) else return "In your pocket"
+  hinge = ladder.hinge(ribbon.hinge)
+  if hinge.is_folded() {
+    return "Shut between blocks {hinge.upper.number} and {hinge.lower.number}"
+  }
+
+  block = ladder.blocks[ladder.block_under(ribbon)]
+  place = "block {block.number}, {ribbon.strand.name} ribbon"
+  if block.shows(ribbon.face()) { return "Front of {place}" }
+  if block.shows(ribbon.face().other()) { "Back of {place}" } else { "In midair on {place}" }
+}
+
 fn while_resting(ladder: Ladder, paintwork: Paintwork) -> Caption {
   Caption {
     headline: "Presenting the {paintwork.outfit(ladder.top().goal).title}",
-    hint: match ladder.blocks.first_where(block => block.is_pinched) {
-      some(block) => "The next wave will stop at block {block.number}."
-      none => "Click or drag the top block to tip it. Click any other to pinch it."
-    },
+    hint: next_thing_to_try(ladder),
+  }
+}
+
+fn next_thing_to_try(ladder: Ladder) -> Text {
+  if ladder.blocks.first_where(block => block.is_pinched) is some(pinched) {
+    return "The next wave will stop at block {pinched.number}."
+  }
+
+  tucked = ladder.tucked.keys()
+  if tucked.first_where(ticket => not ladder.allows(:pull(ticket))) is some(hidden) {
+    return "The {hidden.name} ticket has vanished! Tip again to bring it back."
+  }
+
+  match tucked.last() {
+    some(ticket) => "Keep your eye on the {ticket.name} ticket, and tip the top."
+    none => "Click or drag the top block to tip it. Click any other to pinch it."
   }
 }
 

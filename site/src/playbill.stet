@@ -2,6 +2,7 @@
 import icons { Icon }
 import ./ladder { fewest_blocks }
 import ./show
+import ./ticket_booth { TicketBooth }
 
 pub view Masthead() {
   <header class="masthead">
@@ -14,6 +15,7 @@ pub view Playbill() {
   <div class="playbill">
     <Act title="Build it taller"><Length/></Act>
     <Act title="Pinch a block"><Pegs/></Act>
+    <Act title="Make a ticket vanish"><TicketBooth/></Act>
   </div>
 }
 

@@ -99,24 +99,3 @@
 .rim.foot { transform: rotateX(-90deg) translateZ(.5em); }
 .rim.left { transform: rotateY(-90deg) translateZ(.8em); }
 .rim.right { transform: rotateY(90deg) translateZ(.8em); }
-
-.ribbon {
-  inset: -.02em auto;
-  width: .07em;
-  translate: -50%;
-  background: linear-gradient(#0005, #fff0 8%, #fff8 35%, #fff0 60%, #fff0 92%, #0005) var(--outer-ribbon);
-  box-shadow: .01em 0 .015em #0007;
-  opacity: .88;
-}
-
-.ribbon.left { left: .27em; }
-.ribbon.middle { left: .8em; background-color: var(--middle-ribbon); }
-.ribbon.right { left: 1.33em; }
-
-.peg {
-  position: absolute;
-  top: .39em;
-  left: 1.38em;
-  width: .78em;
-  filter: drop-shadow(0 .015em .015em #0008);
-}

@@ -4,6 +4,7 @@ import ./geometry { Pose, block_height }
 import ./hand
 import ./painting { Painting }
 import ./show
+import ./trimmings { Peg, Strap }
 
 // `yaw` is how far the whole ladder is turned to one side, in degrees.
 pub view Rig(yaw: F64) {
@@ -46,19 +47,11 @@ view PaintedFace(at: Int, face: Face, shade: F64) {
     <Painting outfit={show.paintwork.outfit(face)} face={face} at={at}/>
     <span class="stamp" aria-hidden="true">{at + 1}</span>
     for ribbon in @ribbons key ribbon.strand {
-      <div class="ribbon {ribbon.strand.name}"></div>
+      <Strap ribbon={ribbon} is_in_reach={true}/>
     }
     <div class="shade" style.opacity={shade}></div>
     if show.ladder.allows(:release(at)) { <Peg/> }
   </div>
-}
-
-view Peg() {
-  <svg class="peg" viewBox="0 0 72 20" aria-hidden="true">
-    <path d="M1 6q0-4 5-4h62q3 0 3 3v10q0 3-3 3H6q-5 0-5-4z" fill="#f0cf9a" stroke="#5b3a1c"/>
-    <path d="M8 7h18M12 13h12M46 8h20M50 13h13" stroke="#cfa162" stroke-linecap="round"/>
-    <path d="M33 1v18M37 1v18M41 1v18" stroke="#6e7686" stroke-width="2.5" stroke-linecap="round"/>
-  </svg>
 }
 
 // In rig.css, a block is 1em high.

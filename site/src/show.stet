@@ -4,6 +4,7 @@ import ./geometry
 import ./ladder { Move }
 import ./narration
 import ./outfit { Paintwork }
+import ./ribbon { Ticket }
 import ./toy { Toy }
 
 const opening_length = 6
@@ -26,6 +27,8 @@ pub fn tip() { @plaything.tip() }
 pub fn hold_top(angle: Turn) { @plaything.hold_top(angle) }
 
 pub fn let_go() { @plaything.let_go() }
+
+pub fn find(ticket: Ticket) { @plaything.find(ticket) }
 
 // Does nothing if the rules refuse the move.
 pub fn attempt(move: Move) { _ = @plaything.apply(move) }

@@ -1,6 +1,8 @@
 // The toy theater that the ladder hangs in.
+import ./narration
 import ./rig { Rig }
 import ./show
+import ./ticket_booth
 
 const yaw = -24.0
 
@@ -17,12 +19,17 @@ pub view Stage() {
 }
 
 view Apron() {
+  live caption = match ticket_booth.in_hand {
+    some(ticket) => narration.while_tucking(show.ladder, ticket)
+    none => show.caption
+  }
+
   <footer class="apron">
     <div class="words">
-      <p class="headline" role="status">{show.caption.headline}</p>
-      <p class="hint">{show.caption.hint}</p>
+      <p class="headline" role="status">{@caption.headline}</p>
+      <p class="hint">{@caption.hint}</p>
     </div>
-    <button class="tip" aria-disabled={show.is_backed_up} on.click={show.tip()}>
+    <button id="tip" class="tip" aria-disabled={show.is_backed_up} on.click={show.tip()}>
       "Tip the top"
     </button>
   </footer>

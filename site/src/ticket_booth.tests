@@ -1,0 +1,83 @@
+import test_tabs { BrowserTab, css, wait }
+import ./audience { headline, hint, take_a_seat }
+
+with test_tabs
+
+fn whereabouts(tab: BrowserTab) -> List<Text> { tab.texts(css(".whereabouts")) }
+
+// Whether the gold ticket is drawn at this place on the ladder, and nowhere else on it.
+fn is_drawn_at(tab: BrowserTab, place: Str) -> Bool {
+  tab.count(css(".spotlight {place} .gold")) == 1 and tab.count(css(".spotlight .gold")) == 1
+}
+
+fn tuck_gold(tab: BrowserTab, place: Str) {
+  tab.click("Tuck the gold ticket")
+  tab.click(place)
+}
+
+test "a ticket vanishes with one tip, and comes back with the next" {
+  tab = take_a_seat()
+  tuck_gold(tab, "Block 4, middle ribbon")
+  expect whereabouts(tab) == ["Front of block 4, middle ribbon", "In your pocket", "In your pocket"]
+  expect is_drawn_at(tab, ".block-4 .first .middle") and tab.is_focused("Tip the top")
+  expect hint(tab) == "Keep your eye on the gold ticket, and tip the top."
+  tab.click("Tip the top")
+  wait(3s)
+  expect whereabouts(tab)[0] == "Back of block 3, middle ribbon"
+  expect is_drawn_at(tab, ".block-3 .first .middle")
+  expect hint(tab) == "The gold ticket has vanished! Tip again to bring it back."
+  tab.click("Tip the top")
+  wait(3s)
+  tab.click(css(".spotlight .tucked"))
+  expect whereabouts(tab)[0] == "In your pocket" and tab.count(css(".peg")) == 0
+}
+
+test "Find takes the pegs off, and brings out a ticket that's shut in a fold" {
+  tab = take_a_seat()
+  tuck_gold(tab, "Block 3, right ribbon")
+  tab.click("Pinch block 4")
+  tab.click("Tip the top")
+  wait(900ms)
+  expect whereabouts(tab)[0] == "In midair on block 3, right ribbon"
+  wait(1s)
+  expect whereabouts(tab)[0] == "Shut between blocks 3 and 4"
+  tab.double_click("Find the gold ticket")
+  wait(5s)
+  expect is_drawn_at(tab, ".block-3 .first .right") and tab.count(css(".peg")) == 0
+  tab.click("Pull out the gold ticket")
+  expect whereabouts(tab)[0] == "In your pocket"
+}
+
+test "only the empty ribbons are offered, and a ticket can be put away unused" {
+  tab = take_a_seat()
+  tuck_gold(tab, "Block 1, left ribbon")
+  tab.click("Tuck the rose ticket")
+  tab.click("Tuck the mint ticket")
+  expect whereabouts(tab) == ["Front of block 1, left ribbon", "In your pocket", "In your hand"]
+  expect tab.count(css(".vacancy")) == 8 and tab.is_focused("Block 1, right ribbon")
+  tab.click("Put away the mint ticket")
+  wait(1s)
+  expect tab.count(css(".vacancy")) == 0 and headline(tab) == "Presenting the Ringmaster"
+}
+
+test "a ladder that's folded right up has no ribbon to offer" {
+  tab = take_a_seat()
+  tab.click("Pinch block 6")
+  for _ in 0..5 {
+    tab.click("Tip the top")
+    wait(2s)
+  }
+
+  expect headline(tab) == "Holding 5 waves"
+  tab.click("Tuck the gold ticket")
+  expect hint(tab) == "No empty ribbon is in view. Let the ladder hang open first."
+}
+
+test "a block can't be taken away with a ticket in its ribbons" {
+  tab = take_a_seat()
+  tuck_gold(tab, "Block 5, left ribbon")
+  expect tab.is_disabled("Remove a block")
+  expect tab.is_visible("The last block stays on while its ribbons hold a ticket.")
+  tab.click("Pull out the gold ticket")
+  expect tab.is_enabled("Remove a block")
+}

@@ -1,0 +1,59 @@
+/* Sizes are in the ems of rig.css, where a block is 1.6em wide and 1em high. */
+.strap {
+  position: absolute;
+  inset-block: 0;
+}
+
+.strap.left { left: .27em; }
+.strap.middle { left: .8em; }
+.strap.right { left: 1.33em; }
+
+.ribbon {
+  position: absolute;
+  inset: -.02em -.035em;
+  background: linear-gradient(#0005, #fff0 8%, #fff8 35%, #fff0 60%, #fff0 92%, #0005) var(--outer-ribbon);
+  box-shadow: .01em 0 .015em #0007;
+  opacity: .88;
+  pointer-events: none;
+}
+
+.middle .ribbon { background-color: var(--middle-ribbon); }
+
+.strap button {
+  position: absolute;
+  min-height: 0;
+  padding: 0;
+  font-size: inherit;
+  opacity: 1;
+}
+
+.strap .tucked {
+  top: .36em;
+  left: -.28em;
+  width: .56em;
+  rotate: -10deg;
+  filter: drop-shadow(0 .015em .02em #000a);
+}
+
+.strap .tucked:disabled { pointer-events: none; }
+
+.strap .vacancy {
+  top: .1em;
+  left: -.24em;
+  width: .48em;
+  height: .8em;
+  border: .025em dashed #fff;
+  border-radius: .1em;
+  background: #fff3;
+  box-shadow: 0 0 0 .015em var(--ink), 0 0 .12em .03em #ffd75e;
+}
+
+.strap .vacancy:is(:hover, :focus-visible) { background: #fffa; }
+
+.peg {
+  position: absolute;
+  top: .39em;
+  left: 1.38em;
+  width: .78em;
+  filter: drop-shadow(0 .015em .015em #0008);
+}
