@@ -15,9 +15,8 @@
   --outer-ribbon: #8fe3dc;
 }
 
-body {
-  background: var(--paper);
-  color: var(--ink);
-}
+.gold { --ticket: #ffc928; }
+.rose { --ticket: #ff7fb4; }
+.mint { --ticket: #97f0a8; }
 
 button { touch-action: manipulation; }

@@ -1,4 +1,7 @@
 .theater {
+  --secondary: #efdcb4;
+  --muted: #efdcb4;
+  --accent: #e6cd9a;
   display: grid;
   grid-template: auto 1fr / 22rem minmax(0, 1fr);
   background: var(--paper);

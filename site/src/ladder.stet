@@ -74,6 +74,12 @@ pub fn Ladder.ribbons_on(self, at: Int, face: Face) -> List<Ribbon> {
   [Ribbon { ..middle, strand: :left }, Ribbon { ..middle, strand: :right }]
 }
 
+pub fn Ladder.ticket_under(self, ribbon: Ribbon) -> Ticket? {
+  claim every ticket: Ticket { (result == ticket) == (@tucked.get(ticket) == ribbon) }
+
+  Ticket.all.first_where(ticket => @tucked.get(ticket) == ribbon)
+}
+
 // Whether a ribbon faces the audience, and isn't shut inside a fold.
 pub fn Ladder.is_in_view(self, ribbon: Ribbon) -> Bool {
   0 <= ribbon.hinge < @hinge_count()

@@ -53,7 +53,7 @@ fn next_thing_to_try(ladder: Ladder) -> Text {
 
   tucked = ladder.tucked.keys()
   if tucked.first_where(ticket => not ladder.allows(:pull(ticket))) is some(hidden) {
-    return "The {hidden.name} ticket has vanished! Tip again to bring it back."
+    return "The {hidden.name} ticket has vanished! Look in the mirror, or tip again."
   }
 
   match tucked.last() {

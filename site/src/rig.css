@@ -2,7 +2,7 @@
 .rig {
   position: absolute;
   inset: 0;
-  font-size: min(100cqh / (var(--blocks) * 1.03 + .6), 100cqw / 2.1);
+  font-size: min((100cqh - 46px) / (var(--blocks) * 1.03 + .2), 100cqw / 2.1);
   perspective: calc(var(--blocks) * 3em);
   perspective-origin: 50% 42%;
   transition: font-size .35s;
@@ -14,7 +14,7 @@
 .chain, .block { transform-style: preserve-3d; }
 
 .chain {
-  top: .9em;
+  top: calc(30px + .65em);
   left: 50%;
   transform-origin: 0 -1.5em;
 }
@@ -23,7 +23,7 @@
 .trapeze {
   --rope: repeating-linear-gradient(150deg, #ecd29a 0 .03em, #9b7537 .05em);
   --knob: radial-gradient(circle, #fff0b8, var(--brass) 35%, #8a6420 66%, transparent 72%);
-  inset: -2em -.98em -.07em;
+  inset: -6em -.98em -.07em;
   background:
     var(--knob) 0 100% / .14em .14em,
     var(--knob) 100% 100% / .14em .14em,

@@ -6,19 +6,20 @@ import ./painting { Painting }
 import ./show
 import ./trimmings { Peg, Strap }
 
-// `yaw` is how far the whole ladder is turned to one side, in degrees.
-pub view Rig(yaw: F64) {
+// `yaw` is how far the whole ladder is turned to one side, in degrees. A reflection is out of
+// reach.
+pub view Rig(yaw: F64, is_in_reach: Bool) {
   <div class="rig" style.--blocks={show.ladder.blocks.size}>
     <div class="chain" style.transform="rotateY({yaw}deg)">
       <div class="trapeze"></div>
       for at, pose in show.poses key at {
-        <Slab at={at} pose={pose}/>
+        <Slab at={at} pose={pose} is_in_reach={is_in_reach}/>
       }
     </div>
   </div>
 }
 
-view Slab(at: Int, pose: Pose) {
+view Slab(at: Int, pose: Pose, is_in_reach: Bool) {
   (y, z) = (in_ems(pose.center.y), in_ems(pose.center.z))
 
   <div
@@ -35,19 +36,19 @@ view Slab(at: Int, pose: Pose) {
     <div class="rim left"></div>
     <div class="rim right"></div>
     for face in Face.all {
-      <PaintedFace at={at} face={face} shade={shade(pose, face)}/>
+      <PaintedFace at={at} face={face} shade={shade(pose, face)} is_in_reach={is_in_reach}/>
     }
   </div>
 }
 
-view PaintedFace(at: Int, face: Face, shade: F64) {
+view PaintedFace(at: Int, face: Face, shade: F64, is_in_reach: Bool) {
   live ribbons = show.ladder.ribbons_on(at, face)
 
   <div class="face {face.name}">
     <Painting outfit={show.paintwork.outfit(face)} face={face} at={at}/>
     <span class="stamp" aria-hidden="true">{at + 1}</span>
     for ribbon in @ribbons key ribbon.strand {
-      <Strap ribbon={ribbon} is_in_reach={true}/>
+      <Strap ribbon={ribbon} is_in_reach={is_in_reach}/>
     }
     <div class="shade" style.opacity={shade}></div>
     if show.ladder.allows(:release(at)) { <Peg/> }

@@ -10,7 +10,7 @@
 
 .scene {
   display: grid;
-  grid-template-columns: 1fr 2.1fr 1fr;
+  grid-template-columns: minmax(0, 1fr) 2.1fr minmax(0, 1fr);
   padding: 0 calc(var(--curtain-width) + 1.5vw);
   background:
     radial-gradient(ellipse 24% 3.5% at 50% 100%, #ffd98a66, transparent),
@@ -22,8 +22,44 @@
 .spotlight {
   position: relative;
   z-index: 1;
-  grid-column: 2;
   container-type: size;
+}
+
+.wing {
+  display: grid;
+  grid-template-rows: minmax(0, 1fr) 3.6rem;
+  gap: .6rem;
+  place-self: center;
+  width: min(100%, 24vh);
+  height: 74%;
+  margin: 6vh 0 0;
+}
+
+.wing figcaption { color: var(--brass); font: italic 1.05rem / 1.2 var(--font-heading); text-align: center; }
+.wing small { display: block; margin-top: .2rem; color: #c9b1bf; font: .75rem / 1.25 var(--font-sans); }
+
+.frame {
+  position: relative;
+  container-type: size;
+  overflow: hidden;
+  border: 6px ridge #96693a;
+  box-shadow: 0 14px 30px #000a;
+}
+
+.mirror .frame {
+  border-color: var(--brass);
+  border-radius: 50% 50% 6px 6px / 14% 14% 6px 6px;
+  background: linear-gradient(#41465f, #25283c);
+  scale: -1 1;
+}
+
+.mirror :global(.rig) { scale: .88; }
+
+.mirror .frame::after {
+  content: "";
+  position: absolute;
+  inset: 0;
+  background: linear-gradient(55deg, transparent 40%, #fff2 41% 50%, transparent 51% 54%, #fff2 55% 57%, transparent 58%) #39456633;
 }
 
 .curtain, .valance {
@@ -81,3 +117,19 @@
 .apron button:hover { background: #ffffff1c; }
 .apron button.tip { background: linear-gradient(#ffe49a, var(--brass)); color: var(--ink); }
 .apron button.tip:hover { filter: brightness(1.08); }
+
+@media (max-width: 600px) {
+  .stage { --curtain-width: 9px; }
+  .scene { grid-template-columns: minmax(0, 1fr) 2.7fr minmax(0, 1fr); }
+  .wing { grid-template-rows: minmax(0, 1fr) 2rem; height: 52%; }
+  .wing figcaption { font-size: .8rem; }
+  .wing small { display: none; }
+  .frame { border-width: 3px; }
+  .apron { flex-wrap: wrap; justify-content: center; padding: 1.2rem .8rem .7rem; }
+
+  /* There's always room for a long hint, or the ladder would change size along with the words. */
+  .words { flex-basis: 100%; height: 3.6rem; text-align: center; }
+  .headline { font-size: 1.25rem; }
+  .hint { font-size: .82rem; }
+  .apron button { height: 2.75rem; }
+}

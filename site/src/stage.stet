@@ -2,6 +2,7 @@
 import ./narration
 import ./rig { Rig }
 import ./show
+import ./side_view { SideView }
 import ./ticket_booth
 
 const yaw = -24.0
@@ -9,7 +10,15 @@ const yaw = -24.0
 pub view Stage() {
   <section class="stage" id="stage" aria-label="Stage">
     <div class="scene">
-      <div class="spotlight"><Rig yaw={yaw}/></div>
+      <figure class="wing drawing">
+        <div class="frame"><SideView/></div>
+        <figcaption>"From the side" <small>"Each block just turns over."</small></figcaption>
+      </figure>
+      <div class="spotlight"><Rig yaw={yaw} is_in_reach={true}/></div>
+      <figure class="wing mirror">
+        <div class="frame" inert><Rig yaw={180.0 - yaw / 2.0} is_in_reach={false}/></div>
+        <figcaption>"From behind" <small>"The next outfit waits upside down."</small></figcaption>
+      </figure>
     </div>
     <div class="curtain left"></div>
     <div class="curtain right"></div>

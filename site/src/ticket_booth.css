@@ -16,10 +16,8 @@
 
 .whereabouts { font-size: .82rem; line-height: 1.1; }
 
-.stub { display: block; width: 100%; transition: rotate .2s; }
+.stub { display: block; width: 100%; fill: var(--ticket); transition: rotate .2s; }
 .in-hand .stub { rotate: -12deg; }
-.stub.gold { fill: #ffc928; }
-.stub.rose { fill: #ff7fb4; }
-.stub.mint { fill: #97f0a8; }
 .stub :is(path, rect) { stroke: var(--ink); stroke-width: .8; }
+.stub path { stroke-width: 1.6; }
 .stub text { fill: var(--ink); font: 700 9px var(--font-heading); text-anchor: middle; }

@@ -25,7 +25,7 @@ test "a ticket vanishes with one tip, and comes back with the next" {
   wait(3s)
   expect whereabouts(tab)[0] == "Back of block 3, middle ribbon"
   expect is_drawn_at(tab, ".block-3 .first .middle")
-  expect hint(tab) == "The gold ticket has vanished! Tip again to bring it back."
+  expect hint(tab) == "The gold ticket has vanished! Look in the mirror, or tip again."
   tab.click("Tip the top")
   wait(3s)
   tab.click(css(".spotlight .tucked"))

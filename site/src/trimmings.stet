@@ -1,13 +1,12 @@
 // What lies on a block's face besides paint: ribbons, their tickets, and a peg.
-import ./ribbon { Ribbon, Ticket }
+import ./ribbon { Ribbon }
 import ./show
 import ./ticket_booth { Stub }
 
 // These buttons keep their presses from the block, which would take one for a pinch or a tip.
 pub view Strap(ribbon: Ribbon, is_in_reach: Bool) {
   <div class="strap {ribbon.strand.name}">
-    for ticket in Ticket.all {
-      if show.ladder.tucked.get(ticket) != ribbon { continue }
+    if show.ladder.ticket_under(ribbon) is some(ticket) {
       <button
         class="plain tucked"
         aria-label="Take the {ticket.name} ticket"
