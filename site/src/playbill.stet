@@ -3,6 +3,7 @@ import icons { Icon }
 import ./ladder { fewest_blocks }
 import ./show
 import ./ticket_booth { TicketBooth }
+import ./wardrobe { Wardrobe }
 
 pub view Masthead() {
   <header class="masthead">
@@ -16,6 +17,7 @@ pub view Playbill() {
     <Act title="Build it taller"><Length/></Act>
     <Act title="Pinch a block"><Pegs/></Act>
     <Act title="Make a ticket vanish"><TicketBooth/></Act>
+    <Act title="Choose the next outfit"><Wardrobe/></Act>
   </div>
 }
 

@@ -3,7 +3,7 @@ import ./block { Turn }
 import ./geometry
 import ./ladder { Move }
 import ./narration
-import ./outfit { Paintwork }
+import ./outfit { Outfit, Paintwork }
 import ./ribbon { Ticket }
 import ./toy { Toy }
 
@@ -29,6 +29,8 @@ pub fn hold_top(angle: Turn) { @plaything.hold_top(angle) }
 pub fn let_go() { @plaything.let_go() }
 
 pub fn find(ticket: Ticket) { @plaything.find(ticket) }
+
+pub fn paint_back(choice: Outfit) { @paintwork.repaint(@ladder.top().goal.other(), choice) }
 
 // Does nothing if the rules refuse the move.
 pub fn attempt(move: Move) { _ = @plaything.apply(move) }

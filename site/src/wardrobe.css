@@ -1,0 +1,28 @@
+.wardrobe {
+  display: grid;
+  grid-template-columns: repeat(4, minmax(0, 1fr));
+  gap: .6rem;
+  width: 100%;
+}
+
+.wardrobe button {
+  display: grid;
+  gap: .3rem;
+  padding: 0;
+  background: none;
+  font-size: .75rem;
+  text-align: center;
+}
+
+img {
+  width: 100%;
+  aspect-ratio: 1 / 1.05;
+  border-radius: 45% 45% 4px 4px;
+  object-fit: cover;
+  object-position: top;
+  transition: translate .15s;
+}
+
+button:hover:not([aria-disabled="true"]) img { translate: 0 -2px; }
+[aria-pressed="true"] { color: var(--velvet); font-weight: 700; }
+[aria-pressed="true"] img { box-shadow: 0 0 0 2px var(--paper), 0 0 0 4px var(--velvet); }
