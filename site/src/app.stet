@@ -1,8 +1,15 @@
+import ./clatter
 import ./playbill { Masthead, Playbill }
 import ./stage { Stage }
 
 view Page() {
-  <main class="theater light">
+  <main
+    class="theater light"
+    // A mouse may start sound as it's pressed, but a finger only as it lifts.
+    on.pointerdown={if not event.touch { clatter.wake() }}
+    on.pointerup={clatter.wake()}
+    on.keydown={clatter.wake()}
+  >
     <Masthead/>
     <Stage/>
     <Playbill/>

@@ -1,10 +1,14 @@
 // What someone in the audience can see, read back from the page for the page tests.
-import test_tabs { BrowserTab, css, open_tab }
+import test_tabs { BrowserTab, css, open_blank_tab }
 
-// Tests that run in Chromium pay for every frame, so the page gets fewer than usual.
-pub fn take_a_seat() -> BrowserTab {
-  tab = open_tab("/")
+// Sound needs Chromium, and tests there pay for every frame. So the page is muted, and gets fewer
+// frames than usual.
+pub fn take_a_seat(has_touch_screen: Bool = false) -> BrowserTab {
+  tab = open_blank_tab()
+  if has_touch_screen { tab.add_touch_screen() }
+  tab.visit("/")
   tab.set_frame_rate(25)
+  tab.store(:local, "sound", "false")
   tab
 }
 

@@ -1,4 +1,4 @@
-import test_tabs { css, open_blank_tab, wait }
+import test_tabs { css, wait }
 import ./audience { headline, placement, take_a_seat }
 
 with test_tabs
@@ -31,10 +31,7 @@ test "the top block follows a drag, and falls back if it's dropped early" {
 
 test "one finger can pinch while another drags, and an interrupted drag lets go" {
   set_time_limit(120s)
-  tab = open_blank_tab()
-  tab.add_touch_screen()
-  tab.visit("/")
-  tab.set_frame_rate(25)
+  tab = take_a_seat(has_touch_screen: true)
   tab.finger_down(block_number(1), 50, 30)
   tab.finger_down(block_number(5), 50, 50, finger: 2)
   tab.finger_up(finger: 2)

@@ -67,6 +67,10 @@ h2 {
 
 .pegs [aria-pressed="true"] { background: var(--velvet); color: var(--paper); }
 
+.setting { display: flex; align-items: center; gap: .5rem; font-size: .85rem; font-weight: 400; }
+.turntable { flex: 0 0 62%; }
+.turntable input { flex: 1; width: 0; min-height: 0; }
+
 @media (max-width: 860px) {
   .masthead { padding: .5rem; }
   .billing { display: none; }

@@ -1,5 +1,6 @@
 // The bill beside the stage, which has the title and the rest of the controls.
 import icons { Icon }
+import ./clatter
 import ./ladder { fewest_blocks }
 import ./show
 import ./ticket_booth { TicketBooth }
@@ -18,6 +19,7 @@ pub view Playbill() {
     <Act title="Pinch a block"><Pegs/></Act>
     <Act title="Make a ticket vanish"><TicketBooth/></Act>
     <Act title="Choose the next outfit"><Wardrobe/></Act>
+    <Act title="Look closer"><Viewing/></Act>
   </div>
 }
 
@@ -69,4 +71,31 @@ view Pegs() {
       </button>
     }
   </div>
+}
+
+view Viewing() {
+  <label class="setting turntable">
+    "Turn"
+    <input
+      type="range"
+      min="-180"
+      max="180"
+      step="2"
+      value={show.yaw}
+      on.input={show.turn_to(value)}
+    />
+  </label>
+  <label class="setting">
+    <input
+      type="checkbox"
+      role="switch"
+      checked={show.is_slow}
+      on.change={show.toggle_slow_motion()}
+    />
+    "Slow motion"
+  </label>
+  <label class="setting">
+    <input type="checkbox" role="switch" checked={clatter.is_on} on.change={clatter.toggle()}/>
+    "Sound"
+  </label>
 }

@@ -50,3 +50,19 @@ test "taking away a pinched block lets its wave finish" {
   wait(1s)
   expect headline(tab) == "Presenting the Ringmaster"
 }
+
+test "slow motion makes a wave last five times as long" {
+  tab = take_a_seat()
+  tab.click("Slow motion")
+  tab.click("Tip the top")
+  wait(9s)
+  expect headline(tab) == "Quick change!"
+  wait(1s)
+  expect headline(tab) == "Presenting the Sorceress"
+}
+
+test "the slider turns the ladder round" {
+  tab = take_a_seat()
+  tab.type("Turn", "120")
+  expect (tab.attribute(css(".spotlight .chain"), "style") else "").contains("y 120deg")
+}

@@ -19,6 +19,10 @@
   transform-origin: 0 -1.5em;
 }
 
+@media (prefers-reduced-motion: reduce) {
+  .chain { transform: none !important; }
+}
+
 /* Two ropes hold the brass axle that the top block turns on. */
 .trapeze {
   --rope: repeating-linear-gradient(150deg, #ecd29a 0 .03em, #9b7537 .05em);

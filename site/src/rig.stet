@@ -9,8 +9,14 @@ import ./trimmings { Peg, Strap }
 // `yaw` is how far the whole ladder is turned to one side, in degrees. A reflection is out of
 // reach.
 pub view Rig(yaw: F64, is_in_reach: Bool) {
+  rock = show.rocking.degrees().round_to(3)
+
   <div class="rig" style.--blocks={show.ladder.blocks.size}>
-    <div class="chain" style.transform="rotateY({yaw}deg)">
+    <div
+      class="chain"
+      style.rotate="y {yaw}deg"
+      style.transform="rotateX({rock}deg) rotateY({rock * 2.0}deg)"
+    >
       <div class="trapeze"></div>
       for at, pose in show.poses key at {
         <Slab at={at} pose={pose} is_in_reach={is_in_reach}/>

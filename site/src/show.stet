@@ -1,13 +1,17 @@
 // The state of the show, and the clock that runs it.
 import ./block { Turn }
+import ./clatter
 import ./geometry
+import ./hinge
 import ./ladder { Move }
 import ./narration
 import ./outfit { Outfit, Paintwork }
 import ./ribbon { Ticket }
+import ./sway { Sway }
 import ./toy { Toy }
 
 const opening_length = 6
+const slow_motion_rate = 0.2
 
 // A hidden tab gets no frames, and the wave should still be there when the audience comes back.
 const longest_frame_ms = 50.0
@@ -15,10 +19,15 @@ const longest_frame_ms = 50.0
 var plaything = Toy(opening_length)
 
 pub var paintwork = Paintwork()
+pub var rocking = Sway()
+pub var is_slow = false
+
+// How far the ladder is turned to one side, in degrees. A little shows the tumble best.
+pub var yaw = -30
 
 pub live ladder = @plaything.ladder
 pub live poses = geometry.poses(@ladder)
-pub live is_moving = @plaything.is_moving()
+live is_moving = @plaything.is_moving()
 pub live is_backed_up = @plaything.is_backed_up()
 pub live caption = narration.caption(@plaything, @paintwork)
 
@@ -39,8 +48,12 @@ pub fn toggle_pinch(at: Int) {
   attempt(if @ladder.allows(:release(at)) { :release(at) } else { :pinch(at) })
 }
 
+pub fn toggle_slow_motion() { @is_slow = not @is_slow }
+
+pub fn turn_to(degrees: Int) { @yaw = degrees }
+
 task run_clock {
-  run while @is_moving
+  run while @is_moving or not @rocking.is_still()
 
   var last_frame = await Window.next_frame()
   loop {
@@ -50,4 +63,12 @@ task run_clock {
   }
 }
 
-fn pass_time(ms: F64) { _ = @plaything.advance(ms) }
+fn pass_time(frame_ms: F64) {
+  ms = if @is_slow { frame_ms * slow_motion_rate } else { frame_ms }
+  @rocking.advance(ms)
+  if not @is_moving { return }
+  for at in @plaything.advance(ms) {
+    @rocking.jolt(@ladder.blocks[at].goal == hinge.inner_face(at))
+    clatter.clack(at)
+  }
+}

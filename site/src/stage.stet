@@ -5,7 +5,7 @@ import ./show
 import ./side_view { SideView }
 import ./ticket_booth
 
-const yaw = -24.0
+const mirror_yaw = 196.0
 
 pub view Stage() {
   <section class="stage" id="stage" aria-label="Stage">
@@ -14,9 +14,9 @@ pub view Stage() {
         <div class="frame"><SideView/></div>
         <figcaption>"From the side" <small>"Each block just turns over."</small></figcaption>
       </figure>
-      <div class="spotlight"><Rig yaw={yaw} is_in_reach={true}/></div>
+      <div class="spotlight"><Rig yaw={F64(show.yaw)} is_in_reach={true}/></div>
       <figure class="wing mirror">
-        <div class="frame" inert><Rig yaw={180.0 - yaw / 2.0} is_in_reach={false}/></div>
+        <div class="frame" inert><Rig yaw={mirror_yaw} is_in_reach={false}/></div>
         <figcaption>"From behind" <small>"The next outfit waits upside down."</small></figcaption>
       </figure>
     </div>
