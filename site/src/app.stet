@@ -1,4 +1,5 @@
 import ./clatter
+import ./keys
 import ./playbill { Masthead, Playbill }
 import ./stage { Stage }
 
@@ -8,7 +9,7 @@ view Page() {
     // A mouse may start sound as it's pressed, but a finger only as it lifts.
     on.pointerdown={if not event.touch { clatter.wake() }}
     on.pointerup={clatter.wake()}
-    on.keydown={clatter.wake()}
+    on.keydown={keys.press(event)}
   >
     <Masthead/>
     <Stage/>

@@ -40,3 +40,12 @@ test "a double click sends two waves down together" {
   wait(2s)
   expect headline(tab) == "Presenting the Ringmaster"
 }
+
+test "three waves leave the performer in the other outfit" {
+  tab = take_a_seat()
+  tab.click("Three waves")
+  wait(1700ms)
+  expect headline(tab) == "3 waves at once!"
+  wait(2s)
+  expect headline(tab) == "Presenting the Sorceress"
+}

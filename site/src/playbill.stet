@@ -2,6 +2,7 @@
 import icons { Icon }
 import ./clatter
 import ./ladder { fewest_blocks }
+import ./secret { Secret }
 import ./show
 import ./ticket_booth { TicketBooth }
 import ./wardrobe { Wardrobe }
@@ -20,6 +21,7 @@ pub view Playbill() {
     <Act title="Make a ticket vanish"><TicketBooth/></Act>
     <Act title="Choose the next outfit"><Wardrobe/></Act>
     <Act title="Look closer"><Viewing/></Act>
+    <Secret/>
   </div>
 }
 

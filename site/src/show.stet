@@ -33,6 +33,10 @@ pub live caption = narration.caption(@plaything, @paintwork)
 
 pub fn tip() { @plaything.tip() }
 
+pub fn send_three_waves() {
+  for _ in 0..3 { tip() }
+}
+
 pub fn hold_top(angle: Turn) { @plaything.hold_top(angle) }
 
 pub fn let_go() { @plaything.let_go() }

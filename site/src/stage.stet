@@ -38,6 +38,9 @@ view Apron() {
       <p class="headline" role="status">{@caption.headline}</p>
       <p class="hint">{@caption.hint}</p>
     </div>
+    <button aria-disabled={show.is_backed_up} on.click={show.send_three_waves()}>
+      "Three waves"
+    </button>
     <button id="tip" class="tip" aria-disabled={show.is_backed_up} on.click={show.tip()}>
       "Tip the top"
     </button>

@@ -1,0 +1,33 @@
+// The keyboard shortcuts. One list feeds both the keys and the help.
+import widgets/shortcuts { Command }
+import ./clatter
+import ./show
+import ./ticket_booth
+
+pub type Cue = tip | flurry | add | remove | slow | mute | put_away
+
+pub const commands: List<Command<Cue>> = [
+  Command { id: :tip, label: "Tip the top", keys: "t" },
+  Command { id: :flurry, label: "Send three waves", keys: "w" },
+  Command { id: :add, label: "Add a block", keys: "a" },
+  Command { id: :remove, label: "Remove a block", keys: "r" },
+  Command { id: :slow, label: "Slow motion", keys: "s" },
+  Command { id: :mute, label: "Sound on or off", keys: "m" },
+  Command { id: :put_away, label: "Put a ticket away", keys: "escape" },
+]
+
+var listener = shortcuts.Listener()
+
+pub fn press(event: KeyEvent) {
+  clatter.wake()
+  cue = @listener.press(event, commands) else return
+  match cue {
+    :tip => show.tip()
+    :flurry => show.send_three_waves()
+    :add => show.attempt(:add_block)
+    :remove => show.attempt(:remove_block)
+    :slow => show.toggle_slow_motion()
+    :mute => clatter.toggle()
+    :put_away => ticket_booth.put_away()
+  }
+}

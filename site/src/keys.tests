@@ -1,0 +1,33 @@
+import test_tabs { css, wait }
+import ./audience { headline, take_a_seat }
+
+with test_tabs
+
+test "each key does what the help says" {
+  tab = take_a_seat()
+  for key in ["a", "a", "r", "t"] { tab.press(key) }
+  wait(3s)
+  expect tab.texts(css(".length")) == ["7 blocks"] and headline(tab) == "Presenting the Sorceress"
+  tab.press("w")
+  wait(1800ms)
+  expect headline(tab) == "3 waves at once!"
+  tab.press("s")
+  expect tab.is_checked("Slow motion")
+  tab.click("Tuck the gold ticket")
+  tab.press("escape")
+  expect tab.texts(css(".whereabouts"))[0] == "In your pocket"
+}
+
+test "M turns the sound back on" {
+  tab = take_a_seat()
+  tab.press("m")
+  expect tab.is_checked("Sound")
+}
+
+test "the help opens and closes" {
+  tab = take_a_seat()
+  tab.click("How is it done?")
+  expect tab.is_visible("Send three waves")
+  tab.click("Back to the show")
+  expect not tab.is_visible("Send three waves")
+}
