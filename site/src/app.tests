@@ -49,3 +49,20 @@ test "three waves leave the performer in the other outfit" {
   wait(2s)
   expect headline(tab) == "Presenting the Sorceress"
 }
+
+test "the whole ladder fits on the stage, on a phone and on a desk" {
+  set_time_limit(120s)
+  tab = take_a_seat()
+  for key in ["r", "a"] {
+    for _ in 0..7 { tab.press(key) }
+    for (width, height) in [(360, 700), (1280, 800)] {
+      tab.resize(width, height)
+      wait(500ms)
+      blocks = tab.bounding_boxes(css(".spotlight .block"))
+      last = blocks[blocks.size - 1]
+      expect blocks[0].y > tab.bounding_box(css(".stage")).y
+      expect last.y + last.height < tab.bounding_box(css(".apron")).y
+      expect not tab.overflows_horizontally(css("html"))
+    }
+  }
+}

@@ -44,6 +44,10 @@ pub fn Ladder.new(length: Length) -> Ladder {
 
 pub fn Ladder.top(self) -> Block { @blocks[0] }
 
+pub fn Ladder.is_pinched(self, at: Int) -> Bool {
+  0 <= at < @blocks.size and @blocks[at].is_pinched
+}
+
 pub fn Ladder.hinge_count(self) -> Int { @blocks.size - 1 }
 
 // The hinge below the block at this position.
@@ -93,7 +97,7 @@ pub fn Ladder.allows(self, move: Move) -> Bool {
     :swing(at, _) => @is_free(at) and @blocks[at].is_turning()
     :turn_top_back => @top().is_turning()
     :pinch(at) => at > 0 and @is_free(at)
-    :release(at) => 0 <= at < @blocks.size and @blocks[at].is_pinched
+    :release(at) => @is_pinched(at)
     :add_block => @blocks.size < most_blocks
     :remove_block => @blocks.size > fewest_blocks and not @has_ticket_in_last_hinge()
     :tuck(ticket, ribbon) => not @tucked.has(ticket) and @is_in_view(ribbon) and @is_vacant(ribbon)

@@ -12,5 +12,9 @@ pub view Painting(outfit: Outfit, face: Face, at: Int) {
     } else {
       <image href="/art/props-{face.name}.svg" y="500" width="160" height="700"/>
     }
+    <g transform="translate(13 {at * 100 + 88})">
+      <circle r="7.5" fill="#fbf1dc"/>
+      <text y="3.6" font-size="10" font-weight="700" text-anchor="middle">{at + 1}</text>
+    </g>
   </svg>
 }

@@ -1,5 +1,5 @@
 .masthead {
-  padding: 1.1rem 1.5rem .8rem;
+  padding: clamp(1rem, 6vh - 1.6rem, 2.4rem) 1.5rem;
   text-align: center;
 }
 
@@ -35,7 +35,7 @@ h1 em {
   align-items: center;
   justify-content: space-between;
   gap: .5rem;
-  padding: .7rem 0;
+  padding: clamp(.7rem, 4vh - 1rem, 1.4rem) 0;
   border-top: 1px solid var(--rule);
 }
 

@@ -71,18 +71,6 @@
   pointer-events: none;
 }
 
-.stamp {
-  position: absolute;
-  bottom: .45em;
-  left: .55em;
-  width: 1.3em;
-  border-radius: 50%;
-  background: var(--paper);
-  color: var(--ink);
-  font: 700 .095em / 1.3 var(--font-sans);
-  text-align: center;
-}
-
 /* The ribbons wrap round both ends of a block. */
 .rim.head, .rim.foot {
   inset: .456em 0;

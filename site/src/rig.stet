@@ -49,15 +49,15 @@ view Slab(at: Int, pose: Pose, is_in_reach: Bool) {
 
 view PaintedFace(at: Int, face: Face, shade: F64, is_in_reach: Bool) {
   live ribbons = show.ladder.ribbons_on(at, face)
+  live is_pinched = show.ladder.is_pinched(at)
 
   <div class="face {face.name}">
     <Painting outfit={show.paintwork.outfit(face)} face={face} at={at}/>
-    <span class="stamp" aria-hidden="true">{at + 1}</span>
     for ribbon in @ribbons key ribbon.strand {
       <Strap ribbon={ribbon} is_in_reach={is_in_reach}/>
     }
     <div class="shade" style.opacity={shade}></div>
-    if show.ladder.allows(:release(at)) { <Peg/> }
+    if @is_pinched { <Peg/> }
   </div>
 }
 

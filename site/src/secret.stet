@@ -8,7 +8,7 @@ pub view Secret() {
 
   <button class="link opener" on.click={@is_open = true}>"How is it done?"</button>
   if @is_open {
-    <dialog.Dialog aria-label="How it's done" on.close={@is_open = false}>
+    <dialog.Dialog class="secret" aria-label="How it's done" on.close={@is_open = false}>
       <h2 tabindex="-1" autofocus>"How it's done"</h2>
       <p>
         <strong>"The tumble. "</strong>
@@ -19,7 +19,7 @@ pub view Secret() {
       <p>
         <strong>"The ticket. "</strong>
         "When a hinge opens on its other edge, its ribbons cross to the other block and end up "
-        "at the back. A ticket goes where its ribbon goes. If you lose one, Find takes off the "
+        "on the far side. A ticket goes where its ribbon goes. If you lose one, Find takes off the "
         "pegs and brings it to the front."
       </p>
       <shortcuts.Sheet class="keys" commands={keys.commands}/>

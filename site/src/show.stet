@@ -49,7 +49,7 @@ pub fn paint_back(choice: Outfit) { @paintwork.repaint(@ladder.top().goal.other(
 pub fn attempt(move: Move) { _ = @plaything.apply(move) }
 
 pub fn toggle_pinch(at: Int) {
-  attempt(if @ladder.allows(:release(at)) { :release(at) } else { :pinch(at) })
+  attempt(if @ladder.is_pinched(at) { :release(at) } else { :pinch(at) })
 }
 
 pub fn toggle_slow_motion() { @is_slow = not @is_slow }

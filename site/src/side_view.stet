@@ -33,7 +33,7 @@ view Profile(at: Int, pose: Pose) {
     for face in Face.all {
       <Weave at={at} face={face}/>
     }
-    if show.ladder.allows(:release(at)) { <path class="pinch" d="M-6 0l-14-9v18zM6 0l14-9v18z"/> }
+    if show.ladder.is_pinched(at) { <path class="pinch" d="M-6 0l-14-9v18zM6 0l14-9v18z"/> }
   </g>
 }
 

@@ -3,6 +3,7 @@
   position: relative;
   display: grid;
   grid-template: minmax(0, 1fr) auto / minmax(0, 1fr);
+  container: stage / inline-size;
   overflow: clip;
   background: #1b0d1d;
   color: var(--paper);
@@ -10,7 +11,7 @@
 
 .scene {
   display: grid;
-  grid-template-columns: minmax(0, 1fr) 2.1fr minmax(0, 1fr);
+  grid-template: minmax(0, 1fr) / minmax(0, 1fr) 2.1fr minmax(0, 1fr);
   padding: 0 calc(var(--curtain-width) + 1.5vw);
   background:
     radial-gradient(ellipse 24% 3.5% at 50% 100%, #ffd98a66, transparent),
@@ -27,20 +28,20 @@
 
 .wing {
   display: grid;
-  grid-template-rows: minmax(0, 1fr) 3.6rem;
+  grid-template: auto 3.6rem / minmax(0, 1fr);
   gap: .6rem;
   place-self: center;
-  width: min(100%, 24vh);
-  height: 74%;
+  width: min(100%, 23vh);
   margin: 6vh 0 0;
 }
 
 .wing figcaption { color: var(--brass); font: italic 1.05rem / 1.2 var(--font-heading); text-align: center; }
-.wing small { display: block; margin-top: .2rem; color: #c9b1bf; font: .75rem / 1.25 var(--font-sans); }
+.wing small { display: block; margin-top: .2rem; color: #c9b1bf; text-wrap: balance; font: .75rem / 1.25 var(--font-sans); }
 
 .frame {
   position: relative;
   container-type: size;
+  aspect-ratio: 2 / 5;
   overflow: hidden;
   border: 6px ridge #96693a;
   box-shadow: 0 14px 30px #000a;
@@ -84,14 +85,15 @@
   filter: drop-shadow(0 4px 5px #000a);
 }
 
-/* The row of dots along its top is the footlights. */
+/* The dots along its top are the footlights. Its height is fixed, or the ladder would change size
+   along with the words. */
 .apron {
   z-index: 1;
   display: flex;
   align-items: center;
   gap: .5rem .75rem;
-  min-height: 6rem;
-  padding: 1.4rem 2rem .8rem;
+  height: 6.25rem;
+  padding: 1.2rem 3cqw .4rem;
   border-top: 3px solid var(--brass);
   background:
     radial-gradient(circle, #fff6d6 2.5px, #ffcf6655 4px, transparent 8px) 50% 2px / 34px 16px repeat-x,
@@ -118,16 +120,18 @@
 .apron button.tip { background: linear-gradient(#ffe49a, var(--brass)); color: var(--ink); }
 .apron button.tip:hover { filter: brightness(1.08); }
 
-@media (max-width: 600px) {
-  .stage { --curtain-width: 9px; }
+@media (max-height: 520px) {
+  .wing { grid-template-rows: auto; width: 17vh; }
+  .wing figcaption { display: none; }
+}
+
+@container stage (max-width: 680px) {
+  .scene, .curtain { --curtain-width: 9px; }
   .scene { grid-template-columns: minmax(0, 1fr) 2.7fr minmax(0, 1fr); }
-  .wing { grid-template-rows: minmax(0, 1fr) 2rem; height: 52%; }
   .wing figcaption { font-size: .8rem; }
   .wing small { display: none; }
-  .frame { border-width: 3px; }
-  .apron { flex-wrap: wrap; justify-content: center; padding: 1.2rem .8rem .7rem; }
-
-  /* There's always room for a long hint, or the ladder would change size along with the words. */
+  .frame { aspect-ratio: 1 / 3; border-width: 3px; }
+  .apron { flex-wrap: wrap; justify-content: center; height: auto; padding: 1.2rem .8rem .7rem; }
   .words { flex-basis: 100%; height: 3.6rem; text-align: center; }
   .headline { font-size: 1.25rem; }
   .hint { font-size: .82rem; }
