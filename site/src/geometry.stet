@@ -30,6 +30,22 @@ pub fn poses(ladder: Ladder) -> List<Pose> {
   found
 }
 
+// The numbers of a run of blocks that are side by side, as they are in a fold.
+pub data Level { key first: Int, last: Int, y: F64 }
+
+pub fn levels(hanging: [Pose]) -> List<Level> {
+  var found = List<Level>()
+  for at, pose in hanging {
+    if found.last() is some(above) and pose.center.y - above.y < pitch / 4.0 {
+      found[found.size - 1].last = at + 1
+    } else {
+      found.push(Level { first: at + 1, last: at + 1, y: pose.center.y })
+    }
+  }
+
+  found
+}
+
 // The point that's `along` toward the block's foot, and `out` toward its first face.
 fn Pose.point(self, along: F64, out: F64) -> Point {
   (sin, cos) = (@tilt.to_radians().sin(), @tilt.to_radians().cos())

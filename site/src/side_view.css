@@ -11,8 +11,7 @@
 
 text {
   fill: #dfe8ff;
-  font: 600 24px var(--font-heading);
-  text-anchor: middle;
+  font: 600 28px var(--font-heading);
   dominant-baseline: central;
   stroke: #1a2a4c;
   stroke-width: 5;

@@ -15,10 +15,9 @@ pub view SideView() {
       <Profile at={at} pose={pose}/>
     }
     <circle class="axle" r="7"/>
-    for at, pose in show.poses key at {
-      // The numbers take alternate sides, so that two in a fold don't overlap.
-      <text x={across(pose) + (if at % 2 == 0 { -32.0 } else { 32.0 })} y={down(pose)}>
-        {at + 1}
+    for level in geometry.levels(show.poses) {
+      <text x="-122" y={level.y.round_to(1)}>
+        if level.first == level.last { "{level.first}" } else { "{level.first}–{level.last}" }
       </text>
     }
   </svg>

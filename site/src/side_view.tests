@@ -12,7 +12,7 @@ test "the drawing shows the fold at a pinch, and the blocks lifted below it" {
   expect tab.attribute(css(".profile-3"), "transform") == "translate(-9 103) rotate(0)"
   expect tab.attribute(css(".profile-6"), "transform") == "translate(-9 412) rotate(0)"
   expect tab.count(css(".pinch")) == 1 and tab.count(css(".profile-3 .pinch")) == 1
-  expect tab.texts(css(".side-view text")) == ["1", "2", "3", "4", "5", "6"]
+  expect tab.texts(css(".side-view text")) == ["1", "2–3", "4", "5", "6"]
 }
 
 test "the drawing follows a ticket from one block to the next" {
