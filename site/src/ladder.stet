@@ -26,6 +26,7 @@ pub type Ladder { pub readonly blocks: List<Block>, pub readonly tucked: Map<Tic
   claim fewest_blocks <= @blocks.size <= most_blocks
   // The blocks never change order.
   claim every at in 0..@blocks.size { @blocks[at].number == at + 1 }
+  claim not @blocks[0].is_pinched
   // A falling block swings from one that has already landed.
   claim every at in 1..@blocks.size {
     if @blocks[at].is_turning() {
@@ -121,6 +122,18 @@ pub fn Ladder.apply(edit self, move: Move) -> Bool {
   claim every at in 0..min(@blocks.size, old @blocks.size) {
     if (old @blocks)[at].is_pinched { @blocks[at].turn == (old @blocks)[at].turn }
   }
+
+  // Pegs go on and come off only by hand.
+  claim every at in 0..@blocks.size {
+    @is_pinched(at) == match move {
+      :pinch(moved) if result and moved == at => true
+      :release(moved) if moved == at => false
+      else => (old self).is_pinched(at)
+    }
+  }
+
+  // The outfit that the ladder will end in changes just when the top is tipped or turned back.
+  claim (@top().goal != (old self).top().goal) == (result and move is :topple(0) | :turn_top_back)
 
   // A tucked ticket stays with its ribbon until someone pulls it out.
   claim every ticket: Ticket {

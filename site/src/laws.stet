@@ -23,6 +23,7 @@ pub proof fn no_hinge_is_forced(ladder: Ladder, at: Int) {
 // ticket that has vanished is one tip away.
 pub proof fn a_ticket_is_one_tip_away(ladder: Ladder, ticket: Ticket) {
   require ladder.is_at_rest()
+  claim ladder.allows(:topple(0))
   claim if ladder.tucked.get(ticket) is some(ribbon) {
     ladder.allows(:pull(ticket)) == (ladder.top().goal == ribbon.face())
   }
