@@ -4,7 +4,7 @@ import ./geometry { Pose, block_height }
 import ./hand
 import ./painting { Painting }
 import ./show
-import ./trimmings { Peg, Strap }
+import ./trimmings { Peg, PegJaws, Strap }
 
 // `yaw` is how far the whole ladder is turned to one side, in degrees. A reflection is out of
 // reach.
@@ -41,6 +41,7 @@ view Slab(at: Int, pose: Pose, is_in_reach: Bool) {
     <div class="rim foot"></div>
     <div class="rim left"></div>
     <div class="rim right"></div>
+    if show.ladder.is_pinched(at) { <PegJaws/> }
     for face in Face.all {
       <PaintedFace at={at} face={face} shade={shade(pose, face)} is_in_reach={is_in_reach}/>
     }

@@ -13,6 +13,10 @@ import ./toy { Toy }
 const opening_length = 6
 const slow_motion_rate = 0.2
 
+// A tumble is easiest to follow from a little to one side.
+const best_yaw = -30
+const widest_front_yaw = 60
+
 // A hidden tab gets no frames, and the wave should still be there when the audience comes back.
 const longest_frame_ms = 50.0
 
@@ -22,8 +26,8 @@ pub var paintwork = Paintwork()
 pub var rocking = Sway()
 pub var is_slow = false
 
-// How far the ladder is turned to one side, in degrees. A little shows the tumble best.
-pub var yaw = -30
+// How far the ladder is turned to one side, in degrees.
+pub var yaw = best_yaw
 
 pub live ladder = @plaything.ladder
 pub live poses = geometry.poses(@ladder)
@@ -56,6 +60,10 @@ pub fn toggle_slow_motion() { @is_slow = not @is_slow }
 
 pub fn turn_to(degrees: Int) { @yaw = degrees }
 
+pub fn face_the_audience() {
+  if @yaw.abs() > widest_front_yaw { @yaw = best_yaw }
+}
+
 task run_clock {
   run while @is_moving or not @rocking.is_still()
 
@@ -72,7 +80,8 @@ fn pass_time(frame_ms: F64) {
   @rocking.advance(ms)
   if not @is_moving { return }
   for at in @plaything.advance(ms) {
-    @rocking.jolt(@ladder.blocks[at].goal == hinge.inner_face(at))
+    // A block falls forward when it's turning the inside of its lower hinge away.
+    @rocking.jolt(@ladder.blocks[at].goal != hinge.inner_face(at))
     clatter.clack(at)
   }
 }

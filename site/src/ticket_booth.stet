@@ -47,8 +47,13 @@ fn run(errand: Errand, ticket: Ticket) {
     :find => show.find(ticket)
   }
 
-  // On a phone, the stage is a screen away from these buttons.
-  if errand is :pick_up | :find { Window.scroll_into_view("stage") }
+  if errand is :pick_up | :find { bring_ribbons_into_sight() }
+}
+
+// The ladder may have been turned round, and on a phone the stage is a screen away.
+fn bring_ribbons_into_sight() {
+  show.face_the_audience()
+  Window.scroll_into_view("stage")
 }
 
 pub view TicketBooth() {

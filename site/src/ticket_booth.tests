@@ -81,3 +81,10 @@ test "a block can't be taken away with a ticket in its ribbons" {
   tab.click("Pull out the gold ticket")
   expect tab.is_enabled("Remove a block")
 }
+
+test "picking up a ticket turns the ladder's front to the audience" {
+  tab = take_a_seat()
+  tab.type("Turn", "180")
+  tab.click("Tuck the gold ticket")
+  expect tab.value("Turn") == "-30"
+}

@@ -57,3 +57,11 @@
   width: .78em;
   filter: drop-shadow(0 .015em .015em #0008);
 }
+
+.jaws {
+  position: absolute;
+  top: .33em;
+  left: 1.38em;
+  width: .78em;
+  transform: rotateX(90deg);
+}

@@ -38,3 +38,11 @@ pub view Peg() {
     <path d="M33 1v18M37 1v18M41 1v18" stroke="#6e7686" stroke-width="2.5" stroke-linecap="round"/>
   </svg>
 }
+
+// The peg from its side, which is all that shows of it on a block that's caught lying level.
+pub view PegJaws() {
+  <svg class="jaws" viewBox="0 -16 72 32" aria-hidden="true">
+    <path d="M1-4v-6h36l34-5v3L37-4zM1 4v6h36l34 5v-3L37 4z" fill="#f0cf9a" stroke="#5b3a1c"/>
+    <circle cx="37" r="4" fill="none" stroke="#8f97a8" stroke-width="2.5"/>
+  </svg>
+}
