@@ -66,3 +66,8 @@ test "the whole ladder fits on the stage, on a phone and on a desk" {
     }
   }
 }
+
+test "random play doesn't break the page" {
+  set_time_limit(120s)
+  take_a_seat().run_random_steps(40)
+}

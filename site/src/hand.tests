@@ -1,4 +1,4 @@
-import test_tabs { css, wait }
+import test_tabs { browser_only, css, wait }
 import ./audience { headline, placement, take_a_seat }
 
 with test_tabs
@@ -41,4 +41,33 @@ test "one finger can pinch while another drags, and an interrupted drag lets go"
   tab.cancel_touch()
   wait(2s)
   expect headline(tab) == "Holding 1 wave"
+}
+
+test "a drag also tips the ladder back from its second face" {
+  set_time_limit(120s)
+  tab = take_a_seat()
+  tab.click("Tip the top")
+  wait(3500ms)
+  tab.point_at(block_number(1), 50, 30)
+  tab.pointer_down()
+  tab.point_at(block_number(1), 50, 130)
+  wait(500ms)
+  expect placement(tab, 1).contains("rotateX(-60deg)")
+  tab.pointer_up()
+  wait(2s)
+  expect headline(tab) == "Presenting the Ringmaster"
+}
+
+test "a real click on a ribbon or a ticket doesn't tip or pinch its block" {
+  browser_only()
+  tab = take_a_seat()
+  for place in ["Block 1, right ribbon", "Block 4, middle ribbon"] {
+    tab.click("Tuck the mint ticket")
+    tab.click(place)
+    tab.click(css(".spotlight .tucked"))
+  }
+
+  wait(200ms)
+  expect headline(tab) == "Presenting the Ringmaster"
+  expect tab.count(css(".peg")) == 0 and tab.count(css(".tucked")) == 0
 }
