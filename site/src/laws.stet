@@ -27,8 +27,4 @@ pub proof fn a_ticket_is_one_tip_away(ladder: Ladder, ticket: Ticket) {
   claim if ladder.tucked.get(ticket) is some(ribbon) {
     ladder.allows(:pull(ticket)) == (ladder.top().goal == ribbon.face())
   }
-
-  if ladder.tucked.get(ticket) is some(ribbon) {
-    one_outfit_at_rest(ladder, ladder.block_under(ribbon))
-  }
 }

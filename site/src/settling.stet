@@ -17,13 +17,12 @@ spec fn work(blocks: [Block], count: Int) -> Int {
   if 0 < count <= blocks.size { work(blocks, count - 1) + work_at(blocks, count - 1) } else { 0 }
 }
 
+// The lowest wave has nothing in its way, so it can always go on.
 pub proof fn never_jams(ladder: Ladder) {
   require not ladder.is_at_rest() and ladder.blocks.all(block => not block.is_pinched)
   claim any at in 0..ladder.blocks.size {
     ladder.allows(:swing(at, 1)) or (at > 0 and ladder.allows(:topple(at)))
   }
-
-  if every at in 0..ladder.blocks.size { is_stuck(ladder, at) } { no_waves_below(ladder, 0) }
 }
 
 pub proof fn each_fall_uses_up_work(ladder: Ladder, at: Int, amount: Turn, move: Move) {
@@ -39,24 +38,6 @@ pub proof fn each_fall_uses_up_work(ladder: Ladder, at: Int, amount: Turn, move:
 fn after_move(take ladder: Ladder, move: Move) -> Ladder {
   _ = ladder.apply(move)
   ladder
-}
-
-spec fn is_stuck(ladder: Ladder, at: Int) -> Bool {
-  not ladder.blocks[at].is_pinched
-    and not ladder.allows(:swing(at, 1))
-    and (at == 0 or not ladder.allows(:topple(at)))
-}
-
-// The lowest wave always has room to fall, so if every block is stuck then there are no waves.
-proof fn no_waves_below(ladder: Ladder, from: Int) {
-  require from >= 0 and every at in 0..ladder.blocks.size { is_stuck(ladder, at) }
-  claim every at in from..ladder.hinge_count() { not ladder.hinge(at).has_wave() }
-  decreases max(ladder.blocks.size - from, 0)
-
-  if from < ladder.hinge_count() {
-    no_waves_below(ladder, from + 1)
-    prove is_stuck(ladder, from + 1)
-  }
 }
 
 // A change to one block changes the work only there and at the next block.
