@@ -1,4 +1,4 @@
-import test_tabs { browser_only, css, wait }
+import test_tabs { css, wait }
 import ./audience { headline, placement, take_a_seat }
 
 with test_tabs
@@ -59,10 +59,11 @@ test "a drag also tips the ladder back from its second face" {
 }
 
 test "a real click on a ribbon or a ticket doesn't tip or pinch its block" {
-  browser_only()
+  set_time_limit(120s)
   tab = take_a_seat()
   for place in ["Block 1, right ribbon", "Block 4, middle ribbon"] {
     tab.click("Tuck the mint ticket")
+    expect tab.bounding_box(place).width > 24.0  // Measuring also moves the test to Chromium.
     tab.click(place)
     tab.click(css(".spotlight .tucked"))
   }
