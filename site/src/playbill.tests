@@ -61,8 +61,9 @@ test "slow motion makes a wave last five times as long" {
   expect headline(tab) == "Presenting the Sorceress"
 }
 
-test "the slider turns the ladder round" {
+test "the slider turns the ladder round, and the mirror goes on showing its back" {
   tab = take_a_seat()
   tab.type("Turn", "120")
   expect (tab.attribute(css(".spotlight .chain"), "style") else "").contains("y 120deg")
+  expect (tab.attribute(css(".mirror .chain"), "style") else "").contains("y 196deg")
 }
