@@ -2,6 +2,7 @@
 // that the page can do.
 import ./block { Block, Face, Turn }
 import ./hinge { Hinge, inner_face }
+import ./outfit { Outfit, Paintwork }
 import ./ribbon { Ribbon, Strand, Ticket }
 
 // The performer is five blocks tall, and there are paintings for seven more.
@@ -21,8 +22,13 @@ pub type Move =
   | remove_block
   | tuck(ticket: Ticket, ribbon: Ribbon)
   | pull(ticket: Ticket)
+  | choose(choice: Outfit)
 
-pub type Ladder { pub readonly blocks: List<Block>, pub readonly tucked: Map<Ticket, Ribbon> }
+pub type Ladder {
+  pub readonly blocks: List<Block>,
+  pub readonly tucked: Map<Ticket, Ribbon>,
+  pub readonly paintwork: Paintwork = Paintwork(),
+}
   claim fewest_blocks <= @blocks.size <= most_blocks
   // The blocks never change order.
   claim every at in 0..@blocks.size { @blocks[at].number == at + 1 }
@@ -59,6 +65,11 @@ pub fn Ladder.is_at_rest(self) -> Bool {
   @blocks.all(block => not block.is_turning())
     and every at in 0..@hinge_count() { not @hinge(at).is_folded() }
 }
+
+// The outfit that the top block shows, or will show when it lands.
+pub fn Ladder.outfit_on_stage(self) -> Outfit { @paintwork.outfit(@top().goal) }
+
+pub fn Ladder.next_outfit(self) -> Outfit { @paintwork.outfit(@top().goal.other()) }
 
 // The position of the block that a ribbon lies along now.
 pub fn Ladder.block_under(self, ribbon: Ribbon) -> Int { ribbon.block(@hinge(ribbon.hinge).edge()) }
@@ -103,6 +114,7 @@ pub fn Ladder.allows(self, move: Move) -> Bool {
     :remove_block => @blocks.size > fewest_blocks and not @has_ticket_in_last_hinge()
     :tuck(ticket, ribbon) => not @tucked.has(ticket) and @is_in_view(ribbon) and @is_vacant(ribbon)
     :pull(ticket) => @tucked.get(ticket) is some(ribbon) and @is_in_view(ribbon)
+    :choose(choice) => choice != @outfit_on_stage()
   }
 }
 
@@ -155,6 +167,7 @@ pub fn Ladder.apply(edit self, move: Move) -> Bool {
     :remove_block => @blocks.truncate(@blocks.size - 1)
     :tuck(ticket, ribbon) => @tucked[ticket] = ribbon
     :pull(ticket) => _ = @tucked.swap_remove(ticket)
+    :choose(choice) => @paintwork.repaint(@top().goal.other(), choice)
   }
 
   true

@@ -1,13 +1,12 @@
 // What the page says about the ladder.
 import ./ladder { Ladder }
-import ./outfit { Paintwork }
 import ./ribbon { Ribbon, Strand, Ticket }
 import ./toy { Toy }
 
 pub data Caption { headline: Text, hint: Text }
 
-pub fn caption(toy: Toy, paintwork: Paintwork) -> Caption {
-  if toy.ladder.is_at_rest() { return while_resting(toy.ladder, paintwork) }
+pub fn caption(toy: Toy) -> Caption {
+  if toy.ladder.is_at_rest() { return while_resting(toy.ladder) }
   if toy.is_moving() { while_falling(toy.ladder) } else { while_held(toy) }
 }
 
@@ -39,9 +38,9 @@ pub fn whereabouts(ladder: Ladder, ticket: Ticket) -> Text {
   if block.shows(ribbon.face().other()) { "Back of {place}" } else { "In midair on {place}" }
 }
 
-fn while_resting(ladder: Ladder, paintwork: Paintwork) -> Caption {
+fn while_resting(ladder: Ladder) -> Caption {
   Caption {
-    headline: "Presenting the {paintwork.outfit(ladder.top().goal).title}",
+    headline: "Presenting the {ladder.outfit_on_stage().title}",
     hint: next_thing_to_try(ladder),
   }
 }

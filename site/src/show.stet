@@ -5,7 +5,6 @@ import ./geometry
 import ./hinge
 import ./ladder { Move }
 import ./narration
-import ./outfit { Outfit, Paintwork }
 import ./ribbon { Ticket }
 import ./sway { Sway }
 import ./toy { Toy }
@@ -22,7 +21,6 @@ const longest_frame_ms = 50.0
 
 var plaything = Toy(opening_length)
 
-pub var paintwork = Paintwork()
 pub var rocking = Sway()
 pub var is_slow = false
 
@@ -30,10 +28,11 @@ pub var is_slow = false
 pub var yaw = best_yaw
 
 pub live ladder = @plaything.ladder
+pub live paintwork = @ladder.paintwork
 pub live poses = geometry.poses(@ladder)
 live is_moving = @plaything.is_moving()
 pub live is_backed_up = @plaything.is_backed_up()
-pub live caption = narration.caption(@plaything, @paintwork)
+pub live caption = narration.caption(@plaything)
 
 pub fn tip() { @plaything.tip() }
 
@@ -46,8 +45,6 @@ pub fn hold_top(angle: Turn) { @plaything.hold_top(angle) }
 pub fn let_go() { @plaything.let_go() }
 
 pub fn find(ticket: Ticket) { @plaything.find(ticket) }
-
-pub fn paint_back(choice: Outfit) { @paintwork.repaint(@ladder.top().goal.other(), choice) }
 
 // Does nothing if the rules refuse the move.
 pub fn attempt(move: Move) { _ = @plaything.apply(move) }

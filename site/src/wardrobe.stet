@@ -3,17 +3,18 @@ import ./outfit { Outfit }
 import ./show
 
 pub view Wardrobe() {
-  live front = show.ladder.top().goal
+  live on_stage = show.ladder.outfit_on_stage()
+  live next = show.ladder.next_outfit()
 
   <div class="wardrobe">
     for choice in Outfit.all {
-      is_worn = show.paintwork.outfit(@front) == choice
+      is_worn = @on_stage == choice
       <button
         class="plain"
         aria-label={choice.title}
-        aria-pressed={show.paintwork.outfit(@front.other()) == choice}
+        aria-pressed={@next == choice}
         aria-disabled={is_worn}
-        on.click={show.paint_back(choice)}
+        on.click={show.attempt(:choose(choice))}
       >
         <img src="/art/{choice.name}.svg" alt=""/>
         if is_worn { "On stage" } else { {choice.title} }
