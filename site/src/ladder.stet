@@ -156,6 +156,16 @@ pub fn Ladder.apply(edit self, move: Move) -> Bool {
     }
   }
 
+  // Nobody sees the paint go on: a face is repainted only if every block has it squarely behind.
+  claim every face: Face {
+    if @paintwork.outfit(face) != (old @paintwork).outfit(face) {
+      every at in 0..@blocks.size { @blocks[at].shows(face.other()) }
+    }
+  }
+
+  // Choosing an outfit moves no block.
+  claim if move is :choose(_) { @blocks == old @blocks }
+
   if not @allows(move) { return false }
   match move {
     :topple(at) => @blocks[at].goal = @blocks[at].goal.other()
