@@ -28,6 +28,8 @@ pub type Ladder {
   pub readonly blocks: List<Block>,
   pub readonly tucked: Map<Ticket, Ribbon>,
   pub readonly paintwork: Paintwork = Paintwork(),
+  // An outfit that has been chosen, and can't be painted on until the ladder is at rest.
+  pub readonly waiting: Outfit? = none,
 }
   claim fewest_blocks <= @blocks.size <= most_blocks
   // The blocks never change order.
@@ -44,6 +46,8 @@ pub type Ladder {
   claim every one, ribbon in @tucked {
     every other, its_ribbon in @tucked { one == other or ribbon != its_ribbon }
   }
+  // No choice is left waiting at rest.
+  claim if @is_at_rest() { @waiting is none }
 
 pub fn Ladder.new(length: Length) -> Ladder {
   Ladder { blocks: List.filled_by(length, at => Block(at + 1, :first)), tucked: Map() }
@@ -60,16 +64,19 @@ pub fn Ladder.hinge_count(self) -> Int { @blocks.size - 1 }
 // The hinge below the block at this position.
 pub fn Ladder.hinge(self, at: Int) -> Hinge { Hinge { upper: @blocks[at], lower: @blocks[at + 1] } }
 
+pub fn Ladder.is_at_rest(self) -> Bool { are_at_rest(@blocks) }
+
 // Whether nothing is turning, and every hinge hangs open.
-pub fn Ladder.is_at_rest(self) -> Bool {
-  @blocks.all(block => not block.is_turning())
-    and every at in 0..@hinge_count() { not @hinge(at).is_folded() }
+fn are_at_rest(blocks: [Block]) -> Bool {
+  blocks.all(block => not block.is_turning()) and every at in 0..blocks.size - 1 {
+    not Hinge { upper: blocks[at], lower: blocks[at + 1] }.is_folded()
+  }
 }
 
 // The outfit that the top block shows, or will show when it lands.
 pub fn Ladder.outfit_on_stage(self) -> Outfit { @paintwork.outfit(@top().goal) }
 
-pub fn Ladder.next_outfit(self) -> Outfit { @paintwork.outfit(@top().goal.other()) }
+pub fn Ladder.next_outfit(self) -> Outfit { @waiting else @paintwork.outfit(@top().goal.other()) }
 
 // The position of the block that a ribbon lies along now.
 pub fn Ladder.block_under(self, ribbon: Ribbon) -> Int { ribbon.block(@hinge(ribbon.hinge).edge()) }
@@ -163,8 +170,21 @@ pub fn Ladder.apply(edit self, move: Move) -> Bool {
     }
   }
 
-  // Choosing an outfit moves no block.
-  claim if move is :choose(_) { @blocks == old @blocks }
+  // Any outfit but the one on stage can be chosen, and choosing moves no block.
+  claim if move is :choose(choice) {
+    result == (choice != (old @paintwork).outfit(@top().goal)) and @blocks == old @blocks
+  }
+
+  // The latest choice waits until the ladder is at rest. Then it goes on the back, unless that
+  // outfit is on the front.
+  spec latest = if move is :choose(choice) and result { some(choice) } else { old @waiting }
+  claim if not @is_at_rest() { @waiting == latest and @paintwork == old @paintwork }
+  claim if @is_at_rest() {
+    @paintwork.outfit(@top().goal.other()) == match latest {
+      some(choice) if choice != @paintwork.outfit(@top().goal) => choice
+      else => (old @paintwork).outfit(@top().goal.other())
+    }
+  }
 
   if not @allows(move) { return false }
   match move {
@@ -177,7 +197,13 @@ pub fn Ladder.apply(edit self, move: Move) -> Bool {
     :remove_block => @blocks.truncate(@blocks.size - 1)
     :tuck(ticket, ribbon) => @tucked[ticket] = ribbon
     :pull(ticket) => _ = @tucked.swap_remove(ticket)
-    :choose(choice) => @paintwork.repaint(@top().goal.other(), choice)
+    :choose(choice) => @waiting = choice
+  }
+
+  // Only at rest is one face hidden on every block.
+  if @waiting is some(choice) and are_at_rest(@blocks) {
+    @paintwork.repaint(@blocks[0].goal.other(), choice)
+    @waiting = none
   }
 
   true

@@ -65,6 +65,17 @@ test "a flick counts even if it's over before the next frame" {
   expect rests_on(toy, :second)
 }
 
+test "a waiting choice goes on even if the ladder is at rest for less than a frame" {
+  var toy = Toy(5)
+  toy.hold_top(10)
+  _ = toy.advance(50.0)
+  expect toy.apply(:choose(:mermaid)) and toy.ladder.waiting == :mermaid
+  toy.let_go()
+  toy.tip()
+  expect toy.advance(50.0) == [0] and not toy.ladder.is_at_rest()
+  expect toy.ladder.paintwork.outfit(:second) == :mermaid and toy.ladder.waiting is none
+}
+
 type Position = Int where 0 <= it < 8
 
 type Play =

@@ -1,4 +1,4 @@
-// Chooses what's painted on the face that the next wave will bring round.
+// Chooses what's painted on the ladder's back, and says when a choice has to wait.
 import ./outfit { Outfit }
 import ./show
 
@@ -21,4 +21,9 @@ pub view Wardrobe() {
       </button>
     }
   </div>
+  if show.ladder.waiting is some(choice) {
+    <small class="waiting" role="status">
+      "The {choice.title} goes on once the ladder is at rest."
+    </small>
+  }
 }

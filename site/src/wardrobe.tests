@@ -107,6 +107,8 @@ test "a waiting choice is dropped if that outfit ends up in front" {
   tab.click("Ringmaster")
   expect note(tab) == "The Ringmaster goes on once the ladder is at rest."
   tab.click("Tip the top")
+  wait(1500ms)
+  expect next_outfit(tab) == "On stage" and tab.is_disabled("Ringmaster")
   tab.click("Pinch block 4")
   wait(3s)
   expect headline(tab) == "Presenting the Ringmaster" and has_opening_outfits(tab)
