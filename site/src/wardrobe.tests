@@ -30,6 +30,13 @@ fn hold_a_wave(tab: BrowserTab, number: Int) {
   expect headline(tab) == "Holding 1 wave"
 }
 
+// Drags the top block a third of the way over, and keeps a finger on it.
+fn hold_the_top(tab: BrowserTab) {
+  tab.finger_down(css(".spotlight .block-1"), 50, 30)
+  tab.finger_move(css(".spotlight .block-1"), 50, 80)
+  wait(500ms)
+}
+
 test "an outfit is painted on the back, and shows only after a tip" {
   tab = take_a_seat()
   tab.click("Mermaid")
@@ -118,9 +125,7 @@ test "a waiting choice is dropped if that outfit ends up in front" {
 test "a choice waits while a hand holds the top block part way over" {
   set_time_limit(120s)
   tab = take_a_seat(has_touch_screen: true)
-  tab.finger_down(css(".spotlight .block-1"), 50, 30)
-  tab.finger_move(css(".spotlight .block-1"), 50, 80)
-  wait(500ms)
+  hold_the_top(tab)
   tab.press_in("Harlequin", "enter")
   wait(200ms)
   expect placement(tab, 1).contains("rotateX(-60deg)")
@@ -157,4 +162,37 @@ test "a waiting choice goes on when taking a block away leaves the ladder at res
   expect has_opening_outfits(tab)
   tab.click("Remove a block")
   expect outfits(tab) == "mermaid sorceress" and note(tab) == ""
+}
+
+test "one finger can choose an outfit while another holds the top block" {
+  set_time_limit(120s)
+  tab = take_a_seat(has_touch_screen: true)
+  hold_the_top(tab)
+  tab.finger_down("Harlequin", 20, 20, finger: 2)
+  tab.finger_up(finger: 2)
+  expect next_outfit(tab) == "Harlequin" and has_opening_outfits(tab)
+  tab.finger_up()
+  wait(1s)
+  expect headline(tab) == "Presenting the Ringmaster" and outfits(tab) == "ringmaster harlequin"
+}
+
+test "a finger that slides off an outfit, or scrolls from one, doesn't choose it" {
+  set_time_limit(120s)
+  tab = take_a_seat(has_touch_screen: true)
+  hold_the_top(tab)
+  for (x, y) in [(-40.0, 20.0), (120.0, 20.0), (20.0, -40.0), (20.0, 140.0)] {
+    tab.finger_down("Harlequin", 20, 20, finger: 2)
+    tab.finger_move("Harlequin", x, y, finger: 2)
+    tab.finger_up(finger: 2)
+  }
+
+  tab.finger_up()
+  tab.resize(360, 700)
+  tab.finger_down("Harlequin", 20, 10)
+  tab.finger_move("Harlequin", 20, 70)
+  tab.finger_up()
+  wait(1s)
+  expect has_opening_outfits(tab) and note(tab) == ""
+  tab.tap("Harlequin")
+  expect outfits(tab) == "ringmaster harlequin"
 }
