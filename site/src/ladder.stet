@@ -130,6 +130,38 @@ pub fn Ladder.apply(edit self, move: Move) -> Bool {
   claim result == (old self).allows(move)
   claim if not result { identical(self, old self) }
 
+  // A block can be added up to twelve, and removed down to five unless a ticket would go with it.
+  spec was = old @blocks
+  spec last = was.size - 1
+  claim if move is :add_block { result == (was.size < 12) }
+  claim if move is :remove_block {
+    result == (was.size > 5 and every _, ribbon in old @tucked { ribbon.hinge + 1 != last })
+  }
+
+  // Blocks come and go only by hand, one at a time, at the foot of the ladder.
+  claim match move {
+    :add_block if result => @blocks.size == was.size + 1 and @blocks[..was.size] == was
+    :remove_block if result => @blocks == was[..last]
+    else => @blocks.size == was.size
+  }
+
+  // A new block is free and still, and its hinge isn't folded. It starts no wave, but one that's
+  // turning the block above goes on to it.
+  claim if @blocks.size > was.size {
+    not @blocks[was.size].is_pinched
+      and not @blocks[was.size].is_turning()
+      and not @hinge(last).is_folded()
+      and @hinge(last).has_wave() == was[last].is_turning()
+  }
+
+  // A block turns only by its own swing, and no further than that takes it.
+  claim every at in 0..min(@blocks.size, was.size) {
+    (@blocks[at].turn - was[at].turn).abs() == match move {
+      :swing(moved, amount) if result and moved == at => min(amount, was[at].turn_left())
+      else => 0
+    }
+  }
+
   // A hinge switches edges only when its two blocks are folded flat together.
   claim every at in 0..min(@hinge_count(), old @hinge_count()) {
     if @hinge(at).edge() != (old self).hinge(at).edge() {

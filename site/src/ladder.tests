@@ -58,6 +58,15 @@ test "a block that's added under a falling one is turned by the same wave" {
   expect ladder.blocks.map(block => block.number) == [1, 2, 3, 4, 5, 6, 7]
 }
 
+test "a block that's taken away takes its peg and its wave with it, and comes back without them" {
+  var ladder = Ladder(6)
+  for at in 0..5 { tumble(edit ladder, at) }
+  expect ladder.apply(:topple(5)) and ladder.apply(:swing(5, 700)) and ladder.apply(:pinch(5))
+  expect ladder.apply(:remove_block) and ladder.is_at_rest()
+  expect ladder.apply(:add_block) and not ladder.is_pinched(5)
+  expect turns(ladder) == [1800, 1800, 1800, 1800, 1800, 1800] and ladder.is_at_rest()
+}
+
 expect not Ladder(5).allows(:remove_block) and Ladder(6).allows(:remove_block)
 expect not Ladder(12).allows(:add_block) and Ladder(11).allows(:add_block)
 expect not Ladder(5).allows(:pinch(each(-1, 0, 5)))
