@@ -50,6 +50,14 @@ test "three waves leave the performer in the other outfit" {
   expect headline(tab) == "Presenting the Sorceress"
 }
 
+test "hammering on the button sends four waves and no more" {
+  tab = take_a_seat()
+  tab.click("Pinch block 6")  // There's room for five above this peg.
+  for _ in 0..7 { tab.click("Tip the top") }
+  wait(6s)
+  expect headline(tab) == "Holding 4 waves" and tab.is_enabled("Tip the top")
+}
+
 test "the whole ladder fits on the stage, on a phone and on a desk" {
   set_time_limit(120s)
   tab = take_a_seat()

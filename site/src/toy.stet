@@ -19,6 +19,9 @@ pub type Toy {
   // While a hand holds the top block, this is the angle that it's pulling the block toward.
   grip: Turn? = none,
 }
+  // Up to four tips wait their turn, and none while a hand holds the top block.
+  claim 0 <= @tips_waiting <= 4
+  claim @grip is none or @tips_waiting == 0
 
 pub fn Toy.new(length: Length) -> Toy { Toy { ladder: Ladder(length) } }
 
@@ -31,6 +34,10 @@ pub fn Toy.is_backed_up(self) -> Bool { not @ladder.allows(:topple(0)) and not c
 
 // Tips the top block as soon as there's room.
 pub fn Toy.tip(edit self) {
+  spec has_room = old @grip is none and old @tips_waiting < 4
+  claim @tips_waiting == old @tips_waiting + (if has_room { 1 } else { 0 })
+  claim identical(@ladder, old @ladder) and @grip == old @grip
+
   if @grip is none { @tips_waiting = min(@tips_waiting + 1, most_tips_waiting) }
 }
 
@@ -70,6 +77,8 @@ pub fn Toy.advance(edit self, ms: F64) -> List<Int> {
 }
 
 fn Toy.head_for(edit self, face: Face) {
+  proved require @grip is none
+
   @tips_waiting = 0
   if @ladder.top().goal != face and not @ladder.apply(:turn_top_back) { @tips_waiting = 1 }
 }

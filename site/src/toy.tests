@@ -36,6 +36,42 @@ test "a wave takes the same time on any screen, to within the slowest one's fram
   expect wave_time(each(4.2, 8.3, 50.0)).is_near(wave_time(16.7), 50.0)
 }
 
+fn waves_sent(edit toy: Toy) -> Int { toy.advance(8000.0).count(at => at == 0) }
+
+test "up to four tips wait their turn" {
+  (tips, waves) = each((1, 1), (3, 3), (4, 4), (5, 4), (100, 4))
+  var toy = Toy(5)
+  for _ in 0..tips { toy.tip() }
+  expect waves_sent(edit toy) == waves and not toy.is_moving()
+}
+
+test "a tip that has set off leaves room for four more" {
+  var toy = Toy(5)
+  toy.tip()
+  _ = toy.advance(100.0)
+  for _ in 0..6 { toy.tip() }
+  expect waves_sent(edit toy) == 5 and rests_on(toy, :second)
+}
+
+test "a peg drops only the tips that it has no room for" {
+  (at, waves) = each((1, 1), (2, 2), (3, 3), (4, 4), (5, 4))
+  var toy = Toy(6)
+  expect toy.apply(:pinch(at))
+  for _ in 0..4 { toy.tip() }
+  expect waves_sent(edit toy) == waves
+  expect toy.apply(:release(at)) and waves_sent(edit toy) == 0
+}
+
+test "a hand on the top block drops the waiting tips, and takes no more" {
+  var toy = Toy(5)
+  toy.tip()
+  toy.hold_top(0)
+  toy.tip()
+  expect waves_sent(edit toy) == 0
+  toy.let_go()
+  expect waves_sent(edit toy) == 0 and rests_on(toy, :first)
+}
+
 test "tips that have no room behind a pinch are dropped" {
   var toy = Toy(5)
   expect toy.apply(:pinch(1))
