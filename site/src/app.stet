@@ -3,6 +3,9 @@ import ./keys
 import ./playbill { Masthead, Playbill }
 import ./stage { Stage }
 
+// Nothing is saved but the sound setting, so a reload starts afresh.
+claim never uses Storage.set except [clatter.toggle]
+
 view Page() {
   <main
     class="theater light"

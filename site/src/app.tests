@@ -75,6 +75,34 @@ test "the whole ladder fits on the stage, on a phone and on a desk" {
   }
 }
 
+test "a reload starts afresh, and keeps only the sound setting" {
+  set_time_limit(120s)
+  tab = take_a_seat()
+  opening = tab.screen()
+  tab.click("Add a block")
+  tab.click("Mermaid")
+  tab.click("Tuck the gold ticket")
+  tab.click("Block 1, left ribbon")
+  tab.click("Pinch block 3")
+  tab.click("Tip the top")
+  wait(1500ms)
+  tab.click("Harlequin")
+  tab.click("Slow motion")
+  tab.click("Three waves")
+  tab.click("Tuck the rose ticket")
+  tab.type("Turn", "120")
+  expect tab.screen() != opening and tab.count(css(".peg")) > 0 and tab.is_checked("Slow motion")
+
+  tab.reload()
+  wait(1s)  // A tip that had outlasted the reload would set off now.
+  expect tab.screen() == opening and headline(tab) == "Presenting the Ringmaster"
+  expect paintings(tab).join(" ") == "ringmaster ".repeat(5) + "props-first"
+  expect tab.texts(css(".wardrobe [aria-pressed=true]")) == ["Sorceress"]
+  expect tab.count(css(".peg, .tucked, .vacancy")) == 0
+  expect tab.value("Turn") == "-30" and not tab.is_checked("Slow motion")
+  expect not tab.is_checked("Sound")
+}
+
 test "random play doesn't break the page" {
   set_time_limit(120s)
   take_a_seat().run_random_steps(40)
