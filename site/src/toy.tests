@@ -1,3 +1,4 @@
+import ./player { Play, Position, play }
 import ./ribbon { Ribbon, Strand }
 
 fn rests_on(toy: Toy, face: Face) -> Bool {
@@ -112,38 +113,103 @@ test "a waiting choice goes on even if the ladder is at rest for less than a fra
   expect toy.ladder.paintwork.outfit(:second) == :mermaid and toy.ladder.waiting is none
 }
 
-type Position = Int where 0 <= it < 8
+test "Find does nothing for a ticket that isn't tucked" {
+  var toy = Toy(5)
+  expect toy.apply(:pinch(2))
+  toy.tip()
+  earlier = copy toy
+  toy.find(:gold)
+  expect toy == earlier
+}
 
-type Play =
-  | tip
-  | hold(Turn)
-  | let_go
-  | pinch(Position)
-  | release(Position)
-  | add
-  | remove
-  | wait(u8)
+test "Find drains the longest ladder when it's folded right up" {
+  var toy = Toy(12)
+  hinge = each(0, 5, 9, 10)
+  tuck(edit toy, :rose, Ribbon { hinge, strand: :left })
+  expect toy.apply(:pinch(11))
+  for _ in 0..12 {
+    toy.tip()
+    _ = toy.advance(3000.0)
+  }
 
-fn play(edit toy: Toy, step: Play) {
-  match step {
-    :tip => toy.tip()
-    :hold(angle) => toy.hold_top(angle)
-    :let_go => toy.let_go()
-    :pinch(at) => _ = toy.apply(:pinch(at))
-    :release(at) => _ = toy.apply(:release(at))
-    :add => _ = toy.apply(:add_block)
-    :remove => _ = toy.apply(:remove_block)
-    :wait(time) => _ = toy.advance(F64(time) * 4.0)
+  expect toy.is_backed_up() and (every at in 0..11 { toy.ladder.hinge(at).is_folded() })
+  toy.find(:rose)
+  expect_to_find(edit toy, :rose)
+}
+
+// Tips the ladder first if the ribbon is on the back.
+fn tuck(edit toy: Toy, ticket: Ticket, ribbon: Ribbon) {
+  if not toy.ladder.is_in_view(ribbon) { toy.tip() }
+  _ = toy.advance(4000.0)
+  expect toy.apply(:tuck(ticket, ribbon))
+}
+
+fn expect_to_find(edit toy: Toy, ticket: Ticket) {
+  _ = toy.advance(8000.0)
+  expect not toy.is_moving() and toy.apply(:pull(ticket))
+}
+
+// Starts a ladder with the rose ticket on any of its ribbons, and the mint one beside it.
+fn with_tickets(length: Length, place: Position, strand: Strand) -> Toy {
+  var toy = Toy(length)
+  hinge = place % (length - 1)
+  tuck(edit toy, :rose, Ribbon { hinge, strand })
+  tuck(edit toy, :mint, Ribbon { hinge: if hinge > 0 { hinge - 1 } else { 1 }, strand })
+  toy
+}
+
+test "a ticket is found after any play" (
+  length: Length,
+  place: Position,
+  strand: Strand,
+  steps: List<Play>,
+) {
+  var toy = with_tickets(length, place, strand)
+  for step in steps { play(edit toy, step) }
+  for ticket in toy.ladder.tucked.keys() {
+    toy.find(ticket)
+    expect_to_find(edit toy, ticket)
   }
 }
 
-test "a ticket is found after any play" (hinge: Position, strand: Strand, steps: List<Play>) {
-  var toy = Toy(9)
-  if hinge % 2 == 1 { toy.tip() }
-  _ = toy.advance(3000.0)
-  expect toy.apply(:tuck(:rose, Ribbon { hinge, strand }))
-  for step in steps { play(edit toy, step) }
+test "a Find that's interrupted can be tried again" (
+  length: Length,
+  place: Position,
+  strand: Strand,
+  rounds: List<(Ticket, u8, Play)>,
+) {
+  var toy = with_tickets(length, place, strand)
+  for (ticket, time, interruption) in rounds {
+    toy.find(ticket)
+    play(edit toy, :wait(time))
+    play(edit toy, interruption)
+  }
+
+  for ticket in toy.ladder.tucked.keys() {
+    var again = copy toy
+    again.find(ticket)
+    expect_to_find(edit again, ticket)
+  }
+}
+
+test "a Find goes on through a choice of outfit, or a block that's added or removed" (
+  length: Length,
+  place: Position,
+  strand: Strand,
+  steps: List<Play>,
+  meanwhile: List<Play>,
+) {
+  var toy = with_tickets(length, place, strand)
+  for step in steps {
+    if step is not :pull(:rose) { play(edit toy, step) }
+  }
+
   toy.find(:rose)
-  _ = toy.advance(8000.0)
-  expect not toy.is_moving() and toy.apply(:pull(:rose))
+  for step in meanwhile {
+    if step is :choose(_) | :add | :remove | :tuck(_, _, _) | :pull(:mint) | :let_go | :wait(_) {
+      play(edit toy, step)
+    }
+  }
+
+  expect_to_find(edit toy, :rose)
 }

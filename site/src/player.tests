@@ -1,0 +1,44 @@
+// Everything that someone can do to the toy, as steps for the tests to generate.
+import ./block { Turn }
+import ./outfit { Outfit }
+import ./ribbon { Ribbon, Strand, Ticket }
+import ./toy { Toy }
+
+pub type Position = Int where 0 <= it < 12
+
+pub type Play =
+  | tip
+  | hold(Turn)
+  | let_go
+  | pinch(Position)
+  | release(Position)
+  | add
+  | remove
+  | choose(Outfit)
+  | tuck(Ticket, Position, Strand)
+  | pull(Ticket)
+  | find(Ticket)
+  | wait(u8)
+  // This takes long enough to matter, which few generated waits do.
+  | tip_and_watch
+
+pub fn play(edit toy: Toy, step: Play) {
+  match step {
+    :tip => toy.tip()
+    :hold(angle) => toy.hold_top(angle)
+    :let_go => toy.let_go()
+    :pinch(at) => _ = toy.apply(:pinch(at))
+    :release(at) => _ = toy.apply(:release(at))
+    :add => _ = toy.apply(:add_block)
+    :remove => _ = toy.apply(:remove_block)
+    :choose(outfit) => _ = toy.apply(:choose(outfit))
+    :tuck(ticket, hinge, strand) => _ = toy.apply(:tuck(ticket, Ribbon { hinge, strand }))
+    :pull(ticket) => _ = toy.apply(:pull(ticket))
+    :find(ticket) => toy.find(ticket)
+    :wait(time) => _ = toy.advance(F64(time) * 4.0)
+    :tip_and_watch => {
+      toy.tip()
+      _ = toy.advance(900.0)
+    }
+  }
+}
