@@ -72,3 +72,20 @@ test "a real click on a ribbon or a ticket doesn't tip or pinch its block" {
   expect headline(tab) == "Presenting the Ringmaster"
   expect tab.count(css(".peg")) == 0 and tab.count(css(".tucked")) == 0
 }
+
+test "Find takes the top block out of a hand that's holding it" {
+  set_time_limit(120s)
+  tab = take_a_seat(has_touch_screen: true)
+  tab.click("Tuck the gold ticket")
+  tab.click("Block 1, left ribbon")
+  tab.finger_down(block_number(1), 50, 30)
+  tab.finger_move(block_number(1), 50, 130)
+  wait(500ms)
+  expect placement(tab, 1).contains("rotateX(-120deg)")
+  tab.press_in("Find the gold ticket", "enter")
+  wait(100ms)
+  tab.finger_up()
+  wait(1s)
+  expect headline(tab) == "Presenting the Ringmaster"
+  expect tab.is_enabled("Pull out the gold ticket")
+}

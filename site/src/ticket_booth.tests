@@ -88,3 +88,62 @@ test "picking up a ticket turns the ladder's front to the audience" {
   tab.click("Tuck the gold ticket")
   expect tab.value("Turn") == "-30"
 }
+
+test "each Find button fetches its own ticket, even once the clock has stopped" {
+  set_time_limit(120s)
+  tab = take_a_seat()
+  tuck_gold(tab, "Block 1, left ribbon")
+  tab.click("Tip the top")
+  wait(3s)
+  tab.click("Tuck the mint ticket")
+  tab.click("Block 2, middle ribbon")
+  wait(20s)
+  tab.click("Find the gold ticket")
+  wait(20s)
+  expect whereabouts(tab)
+    == ["Front of block 1, left ribbon", "In your pocket", "Back of block 3, middle ribbon"]
+  tab.click("Find the mint ticket")
+  wait(3s)
+  tab.click("Pull out the mint ticket")
+  expect whereabouts(tab) == ["Back of block 2, left ribbon", "In your pocket", "In your pocket"]
+}
+
+test "a peg can stop a Find, and a second Find finishes it and turns the front round" {
+  set_time_limit(120s)
+  tab = take_a_seat()
+  tuck_gold(tab, "Block 5, left ribbon")
+  tab.click("Tip the top")
+  wait(3s)
+  tab.click("Find the gold ticket")
+  wait(300ms)
+  tab.click("Pinch block 4")
+  tab.click("Mermaid")
+  tab.click("Three waves")
+  tab.type("Turn", "180")
+  wait(4s)
+  expect headline(tab) == "Holding 3 waves"
+  expect whereabouts(tab)[0] == "Back of block 6, left ribbon"
+  tab.click("Find the gold ticket")
+  wait(4s)
+  expect whereabouts(tab)[0] == "Front of block 5, left ribbon" and tab.value("Turn") == "-30"
+  expect headline(tab) == "Presenting the Ringmaster" and tab.count(css(".peg")) == 0
+  expect tab.count(css(".spotlight .second [href='/art/mermaid.svg']")) == 5
+}
+
+test "a Find waits in a hidden tab, and ends in slow motion too" {
+  set_time_limit(120s)
+  tab = take_a_seat()
+  tuck_gold(tab, "Block 5, left ribbon")
+  tab.click("Tip the top")
+  wait(3s)
+  tab.click("Slow motion")
+  tab.click("Find the gold ticket")
+  wait(1s)
+  tab.hide()
+  wait(1m)
+  tab.show()
+  wait(1s)
+  expect headline(tab) == "Quick change!"
+  wait(9s)
+  expect whereabouts(tab)[0] == "Front of block 5, left ribbon"
+}
