@@ -25,12 +25,53 @@ pub type Toy {
 
 pub fn Toy.new(length: Length) -> Toy { Toy { ladder: Ladder(length) } }
 
-pub fn Toy.apply(edit self, move: Move) -> Bool { @ladder.apply(move) }
+// Whether there's no peg on the ladder, and no hand.
+pub spec fn Toy.is_let_go(self) -> Bool {
+  @grip is none and @ladder.blocks.all(block => not block.is_pinched)
+}
+
+// The face that the top block will show once every waiting tip has had its turn.
+pub spec fn Toy.final_face(self) -> Face {
+  if @tips_waiting % 2 == 0 { @ladder.top().goal } else { @ladder.top().goal.other() }
+}
+
+// Whether the ticket is tucked, and will come to the front if the toy is left alone.
+pub spec fn Toy.is_finding(self, ticket: Ticket) -> Bool {
+  @is_let_go() and @ladder.tucked.get(ticket)?.face() == @final_face()
+}
+
+// Whether two ladders have the same number of blocks, and the same tickets under the same ribbons.
+spec fn have_same_parts(one: Ladder, other: Ladder) -> Bool {
+  one.blocks.size == other.blocks.size
+    and every ticket: Ticket { one.tucked.get(ticket) == other.tucked.get(ticket) }
+}
+
+spec fn have_same_pegs(one: Ladder, other: Ladder) -> Bool {
+  every at in 0..one.blocks.size { one.is_pinched(at) == other.is_pinched(at) }
+}
+
+pub fn Toy.apply(edit self, move: Move) -> Bool {
+  claim result == (old @ladder).allows(move)
+  claim @tips_waiting == old @tips_waiting and @grip == old @grip
+
+  // No move spoils a Find but a peg, a turn of the top block, or pulling that ticket out.
+  claim every ticket: Ticket {
+    if (old self).is_finding(ticket) and not @is_finding(ticket) {
+      result and (move is :pinch(_) | :topple(0) | :turn_top_back or move == :pull(ticket))
+    }
+  }
+
+  @ladder.apply(move)
+}
 
 pub fn Toy.is_moving(self) -> Bool { @grip is not none or @tips_waiting > 0 or can_fall(@ladder) }
 
 // Whether waves have piled up behind a pinch, all the way to the top block.
-pub fn Toy.is_backed_up(self) -> Bool { not @ladder.allows(:topple(0)) and not can_fall(@ladder) }
+pub fn Toy.is_backed_up(self) -> Bool {
+  claim if result { @ladder.blocks.any(block => block.is_pinched) }
+
+  not @ladder.allows(:topple(0)) and not can_fall(@ladder)
+}
 
 // Tips the top block as soon as there's room.
 pub fn Toy.tip(edit self) {
@@ -42,31 +83,69 @@ pub fn Toy.tip(edit self) {
 }
 
 pub fn Toy.hold_top(edit self, angle: Turn) {
+  claim @grip == angle and identical(@ladder, old @ladder)
+
   @grip = angle
   @tips_waiting = 0
 }
 
 // The top block goes to whichever face the hand was nearer, even if the block had lagged behind.
 pub fn Toy.let_go(edit self) {
+  claim match old @grip {
+    some(held) => @grip is none and (@final_face() == :second) == (held >= 900)
+    none => identical(self, old self)
+  }
+
+  claim have_same_parts(@ladder, old @ladder) and have_same_pegs(@ladder, old @ladder)
+
   angle = @grip.take() else return
   @head_for(if angle * 2 < half_turn { :first } else { :second })
 }
 
 // Lets every wave run out, and has the ladder end with the ticket's side toward the audience.
 pub fn Toy.find(edit self, ticket: Ticket) {
+  claim if (old @ladder).tucked.has(ticket) {
+    @is_finding(ticket)
+  } else {
+    identical(self, old self)
+  }
+
+  claim have_same_parts(@ladder, old @ladder)
+
   face = @ladder.tucked.get(ticket)?.face() else return
-  for at in 0..@ladder.blocks.size { _ = @ladder.apply(:release(at)) }
+  for at in 0..@ladder.blocks.size {
+    invariant have_same_parts(@ladder, old @ladder)
+    invariant every above in 0..at { not @ladder.is_pinched(above) }
+
+    _ = @ladder.apply(:release(at))
+  }
+
   @grip = none
   @head_for(face)
 }
 
 // Lets time pass, and returns the positions of the blocks that landed.
 pub fn Toy.advance(edit self, ms: F64) -> List<Int> {
+  // Time alone moves no ticket, peg or hand, and adds or removes no block.
+  claim have_same_parts(@ladder, old @ladder) and have_same_pegs(@ladder, old @ladder)
+  claim @grip == old @grip and @tips_waiting <= old @tips_waiting
+
+  // Unless something holds the ladder, it goes on toward the same face.
+  claim if (old self).is_let_go() { @is_let_go() and @final_face() == (old self).final_face() }
+
   var landed = List<Int>()
   steps = (ms / longest_step_ms).ceil().to_int_clamped(0)
   for _ in 0..steps {
+    invariant have_same_parts(@ladder, old @ladder) and have_same_pegs(@ladder, old @ladder)
+    invariant @grip == old @grip and @tips_waiting <= old @tips_waiting
+    invariant if (old self).is_let_go() { @final_face() == (old self).final_face() }
+
     @work_the_top()
     for at in 0..@ladder.blocks.size {
+      invariant have_same_parts(@ladder, old @ladder) and have_same_pegs(@ladder, old @ladder)
+      invariant @grip == old @grip and @tips_waiting <= old @tips_waiting
+      invariant if (old self).is_let_go() { @final_face() == (old self).final_face() }
+
       if at > 0 { _ = @ladder.apply(:topple(at)) }
       has_swung = @ladder.apply(:swing(at, @swing_in(at, ms / F64(steps))))
       if has_swung and not @ladder.blocks[at].is_turning() { landed.push(at) }
@@ -84,6 +163,16 @@ fn Toy.head_for(edit self, face: Face) {
 }
 
 fn Toy.work_the_top(edit self) {
+  // A waiting tip sets off as soon as there's room, and none is dropped unless a peg leaves none.
+  spec sets_off = old @tips_waiting > 0 and (old @ladder).allows(:topple(0))
+  claim if @grip is none { (@ladder.top().goal != (old @ladder).top().goal) == sets_off }
+  claim @tips_waiting
+    == if @is_backed_up() {
+      0
+    } else {
+      old @tips_waiting - (if sets_off { 1 } else { 0 })
+    }
+
   if @grip is some(angle) {
     follow_hand(edit @ladder, angle)
   } else if @tips_waiting > 0 {
