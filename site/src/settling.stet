@@ -17,6 +17,8 @@ spec fn work(blocks: [Block], count: Int) -> Int {
   if 0 < count <= blocks.size { work(blocks, count - 1) + work_at(blocks, count - 1) } else { 0 }
 }
 
+pub spec fn work_left(ladder: Ladder) -> Int { work(ladder.blocks, ladder.blocks.size) }
+
 // The lowest wave has nothing in its way, so it can always go on.
 pub proof fn never_jams(ladder: Ladder) {
   require not ladder.is_at_rest() and ladder.blocks.all(block => not block.is_pinched)
@@ -28,16 +30,24 @@ pub proof fn never_jams(ladder: Ladder) {
 pub proof fn each_fall_uses_up_work(ladder: Ladder, at: Int, amount: Turn, move: Move) {
   require (move == :topple(at) and at > 0) or (move == :swing(at, amount) and amount > 0)
   require ladder.allows(move)
+  claim work_left(after_move(ladder, move)) < work_left(ladder)
 
-  spec size = ladder.blocks.size
-  claim work(after_move(ladder, move).blocks, size) < work(ladder.blocks, size)
-
-  differs_at_two(ladder.blocks, after_move(ladder, move).blocks, at, size)
+  differs_at_two(ladder.blocks, after_move(ladder, move).blocks, at, ladder.blocks.size)
 }
 
-fn after_move(take ladder: Ladder, move: Move) -> Ladder {
+pub fn after_move(take ladder: Ladder, move: Move) -> Ladder {
   _ = ladder.apply(move)
   ladder
+}
+
+// A tip has every block to topple and turn, and no more.
+pub spec fn work_of_a_tip(ladder: Ladder) -> Int { ladder.blocks.size * (half_turn + 1) }
+
+pub proof fn a_tip_adds_one_wave(ladder: Ladder) {
+  require ladder.allows(:topple(0))
+  claim work_left(after_move(ladder, :topple(0))) < work_left(ladder) + work_of_a_tip(ladder)
+
+  differs_at_two(ladder.blocks, after_move(ladder, :topple(0)).blocks, 0, ladder.blocks.size)
 }
 
 // A change to one block changes the work only there and at the next block.

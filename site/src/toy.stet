@@ -3,6 +3,9 @@
 import ./block { Block, Face, Turn, half_turn }
 import ./ladder { Ladder, Length, Move }
 import ./ribbon { Ticket }
+import ./settling {
+  a_tip_adds_one_wave, after_move, each_fall_uses_up_work, work_left, work_of_a_tip,
+}
 
 // Someone who hammers on the button shouldn't have long to wait for the ladder to catch up.
 const most_tips_waiting = 4
@@ -40,6 +43,9 @@ pub spec fn Toy.is_finding(self, ticket: Ticket) -> Bool {
   @is_let_go() and @ladder.tucked.get(ticket)?.face() == @final_face()
 }
 
+// How much toppling and turning is left to do, with the tips that are waiting.
+pub spec fn Toy.work(self) -> Int { work_left(@ladder) + @tips_waiting * work_of_a_tip(@ladder) }
+
 // Whether two ladders have the same number of blocks, and the same tickets under the same ribbons.
 spec fn have_same_parts(one: Ladder, other: Ladder) -> Bool {
   one.blocks.size == other.blocks.size
@@ -52,6 +58,7 @@ spec fn have_same_pegs(one: Ladder, other: Ladder) -> Bool {
 
 pub fn Toy.apply(edit self, move: Move) -> Bool {
   claim result == (old @ladder).allows(move)
+  claim @ladder == after_move(old @ladder, move)
   claim @tips_waiting == old @tips_waiting and @grip == old @grip
 
   // No move spoils a Find but a peg, a turn of the top block, or pulling that ticket out.
@@ -133,26 +140,67 @@ pub fn Toy.advance(edit self, ms: F64) -> List<Int> {
   // Unless something holds the ladder, it goes on toward the same face.
   claim if (old self).is_let_go() { @is_let_go() and @final_face() == (old self).final_face() }
 
+  // And every frame brings it nearer.
+  claim if (old self).is_let_go() and (old self).is_moving() and 0.001 <= ms <= 1000.0 {
+    @work() < (old self).work()
+  }
+
   var landed = List<Int>()
   steps = (ms / longest_step_ms).ceil().to_int_clamped(0)
-  for _ in 0..steps {
+  for done in 0..steps {
     invariant have_same_parts(@ladder, old @ladder) and have_same_pegs(@ladder, old @ladder)
     invariant @grip == old @grip and @tips_waiting <= old @tips_waiting
     invariant if (old self).is_let_go() { @final_face() == (old self).final_face() }
+    invariant if done == 0 { identical(self, old self) }
+    invariant if done > 0 and (old self).is_let_go() and (old self).is_moving() {
+      @work() < (old self).work()
+    }
 
     @work_the_top()
-    for at in 0..@ladder.blocks.size {
-      invariant have_same_parts(@ladder, old @ladder) and have_same_pegs(@ladder, old @ladder)
-      invariant @grip == old @grip and @tips_waiting <= old @tips_waiting
-      invariant if (old self).is_let_go() { @final_face() == (old self).final_face() }
-
-      if at > 0 { _ = @ladder.apply(:topple(at)) }
-      has_swung = @ladder.apply(:swing(at, @swing_in(at, ms / F64(steps))))
-      if has_swung and not @ladder.blocks[at].is_turning() { landed.push(at) }
-    }
+    @work_the_blocks(ms / F64(steps), edit landed)
   }
 
   landed
+}
+
+// Lets each block fall that can.
+fn Toy.work_the_blocks(edit self, ms: F64, edit landed: List<Int>) {
+  claim have_same_parts(@ladder, old @ladder) and have_same_pegs(@ladder, old @ladder)
+  claim @grip == old @grip and @tips_waiting == old @tips_waiting
+  claim @ladder.top().goal == (old @ladder).top().goal
+  claim if @grip is none {
+    if can_fall(old @ladder) {
+      work_left(@ladder) < work_left(old @ladder)
+    } else {
+      identical(@ladder, old @ladder)
+    }
+  }
+
+  for at in 0..@ladder.blocks.size {
+    invariant have_same_parts(@ladder, old @ladder) and have_same_pegs(@ladder, old @ladder)
+    invariant @grip == old @grip and @tips_waiting == old @tips_waiting
+    invariant @ladder.top().goal == (old @ladder).top().goal
+    invariant if @grip is none {
+      if any above in 0..at { can_fall_at(old @ladder, above) } {
+        work_left(@ladder) < work_left(old @ladder)
+      } else {
+        identical(@ladder, old @ladder)
+      }
+    }
+
+    proof if at > 0 and @ladder.allows(:topple(at)) {
+      each_fall_uses_up_work(@ladder, at, 0, :topple(at))
+    }
+
+    if at > 0 { _ = @ladder.apply(:topple(at)) }
+    amount = @swing_in(at, ms)
+    proof if amount > 0 and @ladder.allows(:swing(at, amount)) {
+      each_fall_uses_up_work(@ladder, at, amount, :swing(at, amount))
+    }
+
+    has_swung = @ladder.apply(:swing(at, amount))
+    if has_swung and not @ladder.blocks[at].is_turning() { landed.push(at) }
+  }
 }
 
 fn Toy.head_for(edit self, face: Face) {
@@ -173,9 +221,14 @@ fn Toy.work_the_top(edit self) {
       old @tips_waiting - (if sets_off { 1 } else { 0 })
     }
 
+  claim if (old self).is_let_go() {
+    if sets_off { @work() < (old self).work() } else { identical(self, old self) }
+  }
+
   if @grip is some(angle) {
     follow_hand(edit @ladder, angle)
   } else if @tips_waiting > 0 {
+    proof if @ladder.allows(:topple(0)) { a_tip_adds_one_wave(@ladder) }
     if @ladder.apply(:topple(0)) { @tips_waiting -= 1 }
     if @is_backed_up() { @tips_waiting = 0 }
   }
@@ -207,7 +260,9 @@ fn tipping_speed(block: Block) -> F64 { 1.5 + 4.5 * (0.8 * radians_done(block)).
 fn radians_done(block: Block) -> F64 { (F64(half_turn - block.turn_left()) / 10.0).to_radians() }
 
 fn can_fall(ladder: Ladder) -> Bool {
-  any at in 0..ladder.blocks.size {
-    ladder.allows(:swing(at, 1)) or (at > 0 and ladder.allows(:topple(at)))
-  }
+  any at in 0..ladder.blocks.size { can_fall_at(ladder, at) }
+}
+
+fn can_fall_at(ladder: Ladder, at: Int) -> Bool {
+  ladder.allows(:swing(at, 1)) or (at > 0 and ladder.allows(:topple(at)))
 }
