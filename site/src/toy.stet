@@ -145,13 +145,16 @@ pub fn Toy.advance(edit self, ms: F64) -> List<Int> {
     @work() < (old self).work()
   }
 
+  // Nothing is missed by stopping the clock when the toy says that it isn't moving.
+  claim if not (old self).is_moving() { identical(self, old self) }
+
   var landed = List<Int>()
   steps = (ms / longest_step_ms).ceil().to_int_clamped(0)
   for done in 0..steps {
     invariant have_same_parts(@ladder, old @ladder) and have_same_pegs(@ladder, old @ladder)
     invariant @grip == old @grip and @tips_waiting <= old @tips_waiting
     invariant if (old self).is_let_go() { @final_face() == (old self).final_face() }
-    invariant if done == 0 { identical(self, old self) }
+    invariant if done == 0 or not (old self).is_moving() { identical(self, old self) }
     invariant if done > 0 and (old self).is_let_go() and (old self).is_moving() {
       @work() < (old self).work()
     }
