@@ -89,3 +89,36 @@ test "Find takes the top block out of a hand that's holding it" {
   expect headline(tab) == "Presenting the Ringmaster"
   expect tab.is_enabled("Pull out the gold ticket")
 }
+
+test "a click that wobbles still tips the top block" {
+  set_time_limit(120s)
+  tab = take_a_seat()
+  tab.point_at(block_number(1), 50, 30)
+  tab.pointer_down()
+  tab.point_at(block_number(1), 50, 34)
+  tab.pointer_up()
+  wait(2500ms)
+  expect headline(tab) == "Presenting the Sorceress"
+}
+
+test "a right click neither tips nor pinches" {
+  tab = take_a_seat()
+  tab.right_click(block_number(1))
+  tab.right_click(block_number(3))
+  wait(500ms)
+  expect headline(tab) == "Presenting the Ringmaster" and tab.count(css(".peg")) == 0
+}
+
+test "leaving the page in the middle of a drag lets go" {
+  set_time_limit(120s)
+  tab = take_a_seat()
+  tab.point_at(block_number(1), 50, 30)
+  tab.pointer_down()
+  tab.point_at(block_number(1), 50, 80)
+  wait(500ms)
+  expect headline(tab) == "Quick change!"
+  tab.hide()
+  tab.show()
+  wait(1s)
+  expect headline(tab) == "Presenting the Ringmaster"
+}
