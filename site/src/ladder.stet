@@ -50,6 +50,8 @@ pub type Ladder {
   claim if @is_at_rest() { @waiting is none }
 
 pub fn Ladder.new(length: Length) -> Ladder {
+  claim result.blocks.size == length and result.is_at_rest() and result.tucked.is_empty()
+
   Ladder { blocks: List.filled_by(length, at => Block(at + 1, :first)), tucked: Map() }
 }
 
@@ -129,6 +131,7 @@ pub fn Ladder.allows(self, move: Move) -> Bool {
 pub fn Ladder.apply(edit self, move: Move) -> Bool {
   claim result == (old self).allows(move)
   claim if not result { identical(self, old self) }
+  claim never panics
 
   // A block can be added up to twelve, and removed down to five unless a ticket would go with it.
   spec was = old @blocks

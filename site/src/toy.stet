@@ -133,6 +133,9 @@ pub fn Toy.find(edit self, ticket: Ticket) {
 
 // Lets time pass, and returns the positions of the blocks that landed.
 pub fn Toy.advance(edit self, ms: F64) -> List<Int> {
+  // A panic here would stop the clock.
+  claim never panics
+
   // Time alone moves no ticket, peg or hand, and adds or removes no block.
   claim have_same_parts(@ladder, old @ladder) and have_same_pegs(@ladder, old @ladder)
   claim @grip == old @grip and @tips_waiting <= old @tips_waiting
