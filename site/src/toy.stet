@@ -1,5 +1,6 @@
 // The ladder in motion. Gravity and the hand only propose moves here, and the ladder's rules
-// decide, so a slip in this file can spoil the timing but can't break a rule.
+// decide. The claims here say that the right moves are proposed, so that a tip or a Find is carried
+// out. They don't say how fast.
 import ./block { Block, Face, Turn, half_turn }
 import ./ladder { Ladder, Length, Move }
 import ./ribbon { Ticket }
@@ -112,7 +113,7 @@ pub fn Toy.let_go(edit self) {
 // Lets every wave run out, and has the ladder end with the ticket's side toward the audience.
 pub fn Toy.find(edit self, ticket: Ticket) {
   claim if (old @ladder).tucked.has(ticket) {
-    @is_finding(ticket)
+    @is_finding(ticket) and @tips_waiting <= 1
   } else {
     identical(self, old self)
   }
