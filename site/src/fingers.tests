@@ -1,4 +1,4 @@
-import test_tabs { css, wait }
+import test_tabs { BoundingBox, BrowserTab, becomes_true, css, wait }
 import ./audience { headline, take_a_seat }
 
 with test_tabs
@@ -11,4 +11,56 @@ test "one finger can tip the top while another pinches a block" {
   tab.finger_up(finger: 2)
   wait(2s)
   expect headline(tab) == "Holding 1 wave"
+}
+
+// What another finger does during a tap.
+type Company = absent | stays_down | lands_later | lifts_sooner
+
+// Where a control was, and what the page showed after a tap on it.
+data Tap { box: BoundingBox, screen: Text }
+
+// Taps the middle of the box, and lets any waves run out.
+fn tap_in(tab: BrowserTab, box: BoundingBox, company: Company) -> Tap {
+  is_help_open = tab.count(css("dialog")) > 0
+  (sheet, heading) = if is_help_open {
+    (css("dialog"), css("dialog h2"))
+  } else {
+    (css("main"), css("h1"))
+  }
+
+  corner = tab.bounding_box(sheet)
+  if company is :stays_down | :lifts_sooner { tab.finger_down(heading, 5, 5, finger: 2) }
+  tab.finger_down(sheet, box.x - corner.x + box.width / 2.0, box.y - corner.y + box.height / 2.0)
+  if company == :lands_later { tab.finger_down(heading, 5, 5, finger: 2) }
+  if company == :lifts_sooner { tab.finger_up(finger: 2) }
+  tab.finger_up()
+  if company is :stays_down | :lands_later { tab.finger_up(finger: 2) }
+  wait(120ms)
+  expect becomes_true(8s, () => not headline(tab).ends_with("!"))
+  Tap { box, screen: tab.screen() }
+}
+
+// Taps each control that the page opens with, whatever they are, and then those that come and go.
+fn tour_with_one_finger() -> List<Tap> {
+  tab = take_a_seat(has_touch_screen: true)
+  var taps = List<Tap>()
+  controls = css("button:not(.vacancy), [role=switch]")
+  for at in 0..tab.count(controls) {
+    taps.push(tap_in(tab, tab.bounding_boxes(controls)[at], :absent))
+  }
+
+  for control in ["Back to the show", "Block 1, left ribbon", css(".spotlight .tucked")] {
+    taps.push(tap_in(tab, tab.bounding_box(control), :absent))
+  }
+
+  tab.close()
+  taps
+}
+
+test "every control answers a tap in the same way, whatever another finger is doing" {
+  set_time_limit(240s)
+  taps = tour_with_one_finger()
+  tab = take_a_seat(has_touch_screen: true)
+  company = each(Company.stays_down, Company.lands_later, Company.lifts_sooner)
+  for tap in taps { expect tap_in(tab, tap.box, company).screen == tap.screen }
 }
