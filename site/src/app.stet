@@ -1,4 +1,5 @@
 import ./clatter
+import ./fingers
 import ./keys
 import ./playbill { Masthead, Playbill }
 import ./stage { Stage }
@@ -11,7 +12,11 @@ view Page() {
     class="theater light"
     // A mouse may start sound as it's pressed, but a finger only as it lifts.
     on.pointerdown={if not event.touch { clatter.wake() }}
-    on.pointerup={clatter.wake()}
+    on.pointerup={
+      clatter.wake()
+      fingers.lift(event)
+    }
+    on.touchstart={fingers.land(event.handle)}
     on.keydown={keys.press(event)}
   >
     <Masthead/>

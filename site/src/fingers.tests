@@ -35,7 +35,7 @@ fn tap_in(tab: BrowserTab, box: BoundingBox, company: Company) -> Tap {
   if company == :lifts_sooner { tab.finger_up(finger: 2) }
   tab.finger_up()
   if company is :stays_down | :lands_later { tab.finger_up(finger: 2) }
-  wait(120ms)
+  wait(600ms)  // Any sooner, and the next tap could be dropped as half of a double tap.
   expect becomes_true(8s, () => not headline(tab).ends_with("!"))
   Tap { box, screen: tab.screen() }
 }
@@ -63,4 +63,16 @@ test "every control answers a tap in the same way, whatever another finger is do
   tab = take_a_seat(has_touch_screen: true)
   company = each(Company.stays_down, Company.lands_later, Company.lifts_sooner)
   for tap in taps { expect tap_in(tab, tap.box, company).screen == tap.screen }
+}
+
+test "two fingers that zoom the page press neither of the buttons under them" {
+  set_time_limit(120s)
+  tab = take_a_seat(has_touch_screen: true)
+  tab.finger_down("Pinch block 2", 14, 14)
+  tab.finger_down("Mermaid", 30, 10, finger: 2)
+  opening = tab.screen()
+  tab.finger_move("Mermaid", 30, 80, finger: 2)
+  tab.finger_up(finger: 2)
+  tab.finger_up()
+  expect tab.screen() == opening
 }

@@ -15,8 +15,6 @@ pub view Wardrobe() {
         aria-pressed={@next == choice}
         aria-disabled={is_worn}
         on.click={show.attempt(:choose(choice))}
-        // A tap sends no click while another finger is down, as one is when it holds the top block.
-        on.pointerup={if event.touch and is_inside(event) { show.attempt(:choose(choice)) }}
       >
         <img src="/art/{choice.name}.svg" alt=""/>
         if is_worn { "On stage" } else { {choice.title} }
@@ -28,9 +26,4 @@ pub view Wardrobe() {
       "The {choice.title} goes on once the ladder is at rest."
     </small>
   }
-}
-
-// A button hears a finger lift even after the finger has slid off it.
-fn is_inside(event: PointerEvent) -> Bool {
-  0.0 <= event.x <= event.width and 0.0 <= event.y <= event.height
 }
