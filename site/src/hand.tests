@@ -90,6 +90,22 @@ test "Find takes the top block out of a hand that's holding it" {
   expect tab.is_enabled("Pull out the gold ticket")
 }
 
+test "a finger that trembles on the top block doesn't undo a Find" {
+  set_time_limit(120s)
+  tab = take_a_seat(has_touch_screen: true)
+  tab.click("Tuck the gold ticket")
+  tab.click("Block 1, left ribbon")
+  tab.finger_down(block_number(1), 50, 30)
+  tab.finger_move(block_number(1), 50, 130)
+  wait(500ms)
+  tab.finger_down("Find the gold ticket", 20, 10, finger: 2)
+  tab.finger_up(finger: 2)
+  tab.finger_move(block_number(1), 50, 131)
+  tab.finger_up()
+  wait(2500ms)
+  expect tab.texts(css(".whereabouts"))[0] == "Front of block 1, left ribbon"
+}
+
 test "a click that wobbles still tips the top block" {
   set_time_limit(120s)
   tab = take_a_seat()
