@@ -106,6 +106,25 @@ test "a finger that trembles on the top block doesn't undo a Find" {
   expect tab.texts(css(".whereabouts"))[0] == "Front of block 1, left ribbon"
 }
 
+// Each case is how far down the block the finger is when Find is pressed, and where it lifts.
+test "a Find ends with the ticket in front, whatever a finger that was on the top block does next" {
+  set_time_limit(120s)
+  (at_find, at_lift) = each((30.0, 30.0), (30.0, 50.0), (80.0, 80.0), (80.0, 60.0), (130.0, 40.0))
+  tab = take_a_seat(has_touch_screen: true)
+  tab.click("Tuck the gold ticket")
+  tab.click("Block 1, left ribbon")
+  tab.click("Tip the top")
+  wait(2s)
+  tab.finger_down(block_number(1), 50, 30)
+  tab.finger_move(block_number(1), 50, at_find)
+  wait(200ms)
+  tab.press_in("Find the gold ticket", "enter")
+  if at_lift != at_find { tab.finger_move(block_number(1), 50, at_lift) }
+  tab.finger_up()
+  wait(3s)
+  expect headline(tab) == "Presenting the Ringmaster" and tab.is_enabled("Pull out the gold ticket")
+}
+
 test "a click that wobbles still tips the top block" {
   set_time_limit(120s)
   tab = take_a_seat()
