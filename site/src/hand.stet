@@ -54,7 +54,8 @@ fn press_by(event: PointerEvent) -> Press? {
   if @held?.pointer == event.id { @held } else { none }
 }
 
-fn open_hand() {
+// Ends any press on the top block. Its pointer does nothing more until it presses again.
+pub fn open_hand() {
   @held = none
   show.let_go()
 }

@@ -125,6 +125,22 @@ test "a Find ends with the ticket in front, whatever a finger that was on the to
   expect headline(tab) == "Presenting the Ringmaster" and tab.is_enabled("Pull out the gold ticket")
 }
 
+test "a new drag can interrupt a Find" {
+  set_time_limit(120s)
+  tab = take_a_seat(has_touch_screen: true)
+  tab.click("Tuck the gold ticket")
+  tab.click("Block 1, left ribbon")
+  tab.finger_down(block_number(1), 50, 30)
+  tab.finger_move(block_number(1), 50, 50)
+  wait(200ms)
+  tab.press_in("Find the gold ticket", "enter")
+  tab.finger_down(block_number(1), 80, 30, finger: 2)
+  tab.finger_move(block_number(1), 80, 180, finger: 2)
+  tab.finger_up(finger: 2)
+  wait(3s)
+  expect headline(tab) == "Presenting the Sorceress"
+}
+
 test "a click that wobbles still tips the top block" {
   set_time_limit(120s)
   tab = take_a_seat()

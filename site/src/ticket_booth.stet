@@ -1,4 +1,5 @@
 // The three tickets: where each one is, and the button that tucks, fetches or finds it.
+import ./hand
 import ./narration
 import ./ribbon { Ribbon, Ticket }
 import ./show
@@ -44,7 +45,10 @@ fn run(errand: Errand, ticket: Ticket) {
     :pick_up => pick_up(ticket)
     :put_away => put_away()
     :pull => show.attempt(:pull(ticket))
-    :find => show.find(ticket)
+    :find => {
+      hand.open_hand()
+      show.find(ticket)
+    }
   }
 
   if errand is :pick_up | :find { bring_ribbons_into_sight() }
