@@ -58,6 +58,22 @@ test "a drag also tips the ladder back from its second face" {
   expect headline(tab) == "Presenting the Ringmaster"
 }
 
+test "a nudge doesn't throw back a top block that has landed since it was pressed" {
+  set_time_limit(120s)
+  tab = take_a_seat()
+  tab.click("Tip the top")
+  wait(80ms)
+  tab.point_at(block_number(1), 50, 40)
+  tab.pointer_down()
+  wait(2s)
+  expect headline(tab) == "Presenting the Sorceress"
+  tab.point_at(block_number(1), 50, 50)
+  wait(400ms)
+  tab.pointer_up()
+  wait(2s)
+  expect headline(tab) == "Presenting the Sorceress"
+}
+
 test "a real click on a ribbon or a ticket doesn't tip or pinch its block" {
   set_time_limit(120s)
   tab = take_a_seat()
