@@ -1,4 +1,4 @@
-import test_tabs { css, wait }
+import test_tabs { BrowserTab, css, wait }
 import ./audience { headline, placement, take_a_seat }
 
 with test_tabs
@@ -72,6 +72,30 @@ test "a nudge doesn't throw back a top block that has landed since it was presse
   tab.pointer_up()
   wait(2s)
   expect headline(tab) == "Presenting the Sorceress"
+}
+
+fn top_degrees(tab: BrowserTab) -> F64 {
+  angle = placement(tab, 1).cut_text("rotateX(").1?.cut('d').0.to_float()
+  (angle else panic("a block's style has its angle")).abs()
+}
+
+test "a drag turns the top block as far as the hand moves, from wherever the block has got to" {
+  set_time_limit(120s)
+  (until_press, until_drag) = each((0ms, 200ms), (80ms, 360ms), (200ms, 1s), (440ms, 80ms))
+  tab = take_a_seat()
+
+  // The axle is the one place that the block covers at every angle.
+  (scene, top) = (tab.bounding_box(css(".scene")), tab.bounding_box(block_number(1)))
+  (x, y) = (top.x + top.width / 2.0 - scene.x, (top.y + top.height / 2.0 - scene.y).round())
+  tab.press("t")
+  wait(until_press)
+  tab.point_at(css(".scene"), x, y)
+  tab.pointer_down()
+  wait(until_drag)
+  caught = top_degrees(tab)
+  tab.point_at(css(".scene"), x, y + 20.0)
+  wait(400ms)
+  expect (top_degrees(tab) - caught).abs().is_near(24.0, 0.01)
 }
 
 test "a real click on a ribbon or a ticket doesn't tip or pinch its block" {
