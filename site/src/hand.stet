@@ -6,8 +6,9 @@ import ./show
 const shortest_drag = 6.0
 const pixels_for_half_turn = 150.0
 
-// A press on the top block. `from` is where the block stood when it began.
-data Press { pointer: Int, y: F64, from: Turn, is_drag: Bool = false }
+// A press on the top block. The block turns freely until the press becomes a drag, and `caught_at`
+// is where it stood then.
+data Press { pointer: Int, y: F64, caught_at: Turn? = none }
 
 var held: Press? = none
 
@@ -17,7 +18,7 @@ pub fn press(at: Int, event: PointerEvent) {
   if at > 0 {
     show.toggle_pinch(at)
   } else if @held is none {
-    @held = Press { pointer: event.id, y: event.client_y, from: show.ladder.top().turn }
+    @held = Press { pointer: event.id, y: event.client_y }
   }
 }
 
@@ -25,17 +26,18 @@ pub fn press(at: Int, event: PointerEvent) {
 pub fn move(event: PointerEvent) {
   current = press_by(event) else return
   pixels = (event.client_y - current.y).abs()
-  if pixels < shortest_drag and not current.is_drag { return }
-  @held = Press { ..current, is_drag: true }
-  direction = if current.from * 2 < half_turn { 1.0 } else { -1.0 }
-  angle = F64(current.from) + direction * pixels * F64(half_turn) / pixels_for_half_turn
+  if pixels < shortest_drag and current.caught_at is none { return }
+  from = current.caught_at else show.ladder.top().turn
+  @held = Press { ..current, caught_at: from }
+  direction = if from * 2 < half_turn { 1.0 } else { -1.0 }
+  angle = F64(from) + direction * pixels * F64(half_turn) / pixels_for_half_turn
   show.hold_top(angle.to_int_clamped(0, half_turn))
 }
 
 pub fn lift(event: PointerEvent) {
   current = press_by(event) else return
   open_hand()
-  if not current.is_drag { show.tip() }
+  if current.caught_at is none { show.tip() }
 }
 
 pub fn cancel(event: PointerEvent) {
