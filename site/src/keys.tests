@@ -31,3 +31,11 @@ test "the help opens and closes" {
   tab.click("Back to the show")
   expect not tab.is_visible("Send three waves")
 }
+
+test "S turns slow motion on, even if it's held a little too long" {
+  tab = take_a_seat()
+  tab.key_down("s")
+  tab.key_repeat("s")
+  tab.key_up("s")
+  expect tab.is_checked("Slow motion")
+}
