@@ -39,3 +39,18 @@ test "S turns slow motion on, even if it's held a little too long" {
   tab.key_up("s")
   expect tab.is_checked("Slow motion")
 }
+
+test "no key flips a switch as it repeats" {
+  set_time_limit(120s)
+  tab = take_a_seat()
+  switches_on = css("label:has(:checked)")
+  for command in commands {
+    tab.key_down(command.keys)
+    pressed = tab.texts(switches_on)
+    tab.key_repeat(command.keys)
+    expect tab.texts(switches_on) == pressed
+    tab.key_up(command.keys)
+  }
+
+  expect tab.texts(switches_on) == ["Slow motion", "Sound"]
+}
