@@ -21,6 +21,9 @@ var listener = shortcuts.Listener()
 pub fn press(event: KeyEvent) {
   clatter.wake()
   cue = @listener.press(event, commands) else return
+
+  // A held key goes on tipping or building, but flips a switch only once.
+  if event.repeat and cue is :slow | :mute { return }
   match cue {
     :tip => show.tip()
     :flurry => show.send_three_waves()
