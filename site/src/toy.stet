@@ -44,6 +44,13 @@ pub spec fn Toy.is_finding(self, ticket: Ticket) -> Bool {
   @is_let_go() and @ladder.tucked.get(ticket)?.face() == @final_face()
 }
 
+// The tips that are waiting, and the one that's turning the top block.
+pub spec fn Toy.tips_to_land(self) -> Int {
+  @tips_waiting + (if @ladder.top().is_turning() { 1 } else { 0 })
+}
+
+spec fn top_landings(landed: [Int]) -> Int { landed.count(at => at == 0) }
+
 // How much toppling and turning is left to do, with the tips that are waiting.
 pub spec fn Toy.work(self) -> Int { work_left(@ladder) + @tips_waiting * work_of_a_tip(@ladder) }
 
@@ -141,6 +148,11 @@ pub fn Toy.advance(edit self, ms: F64) -> List<Int> {
   claim have_same_parts(@ladder, old @ladder) and have_same_pegs(@ladder, old @ladder)
   claim @grip == old @grip and @tips_waiting <= old @tips_waiting
 
+  // No tip is lost or made up, unless a peg has left no room for it.
+  claim if @grip is none and not @is_backed_up() {
+    @tips_to_land() + top_landings(result) == (old self).tips_to_land()
+  }
+
   // Unless something holds the ladder, it goes on toward the same face.
   claim if (old self).is_let_go() { @is_let_go() and @final_face() == (old self).final_face() }
 
@@ -157,6 +169,10 @@ pub fn Toy.advance(edit self, ms: F64) -> List<Int> {
   for done in 0..steps {
     invariant have_same_parts(@ladder, old @ladder) and have_same_pegs(@ladder, old @ladder)
     invariant @grip == old @grip and @tips_waiting <= old @tips_waiting
+    invariant if @grip is none and not @is_backed_up() {
+      @tips_to_land() + top_landings(landed) == (old self).tips_to_land()
+    }
+
     invariant if (old self).is_let_go() { @final_face() == (old self).final_face() }
     invariant if done == 0 or not (old self).is_moving() { identical(self, old self) }
     invariant if done > 0 and (old self).is_let_go() and (old self).is_moving() {
@@ -175,6 +191,8 @@ fn Toy.work_the_blocks(edit self, ms: F64, edit landed: List<Int>) {
   claim have_same_parts(@ladder, old @ladder) and have_same_pegs(@ladder, old @ladder)
   claim @grip == old @grip and @tips_waiting == old @tips_waiting
   claim @ladder.top().goal == (old @ladder).top().goal
+  claim @tips_to_land() + top_landings(landed)
+    == (old self).tips_to_land() + top_landings(old landed)
   claim if @grip is none {
     if can_fall(old @ladder) {
       work_left(@ladder) < work_left(old @ladder)
@@ -187,6 +205,8 @@ fn Toy.work_the_blocks(edit self, ms: F64, edit landed: List<Int>) {
     invariant have_same_parts(@ladder, old @ladder) and have_same_pegs(@ladder, old @ladder)
     invariant @grip == old @grip and @tips_waiting == old @tips_waiting
     invariant @ladder.top().goal == (old @ladder).top().goal
+    invariant @tips_to_land() + top_landings(landed)
+      == (old self).tips_to_land() + top_landings(old landed)
     invariant if @grip is none {
       if any above in 0..at { can_fall_at(old @ladder, above) } {
         work_left(@ladder) < work_left(old @ladder)
@@ -227,6 +247,14 @@ fn Toy.work_the_top(edit self) {
     } else {
       old @tips_waiting - (if sets_off { 1 } else { 0 })
     }
+
+  claim if @grip is none {
+    if @is_backed_up() {
+      identical(@ladder, old @ladder)
+    } else {
+      @tips_to_land() == (old self).tips_to_land() and not (old self).is_backed_up()
+    }
+  }
 
   claim if (old self).is_let_go() {
     if sets_off { @work() < (old self).work() } else { identical(self, old self) }
