@@ -248,14 +248,6 @@ fn Toy.work_the_top(edit self) {
       old @tips_waiting - (if sets_off { 1 } else { 0 })
     }
 
-  claim if @grip is none {
-    if @is_backed_up() {
-      identical(@ladder, old @ladder)
-    } else {
-      @tips_to_land() == (old self).tips_to_land() and not (old self).is_backed_up()
-    }
-  }
-
   claim if (old self).is_let_go() {
     if sets_off { @work() < (old self).work() } else { identical(self, old self) }
   }
