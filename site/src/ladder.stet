@@ -198,7 +198,7 @@ pub fn Ladder.apply(edit self, move: Move) -> Bool {
     }
   }
 
-  // Nobody sees the paint go on: a face is repainted only if every block has it squarely behind.
+  // A face is repainted only if every block has it squarely behind, where the mirror shows it.
   claim every face: Face {
     if @paintwork.outfit(face) != (old @paintwork).outfit(face) {
       every at in 0..@blocks.size { @blocks[at].shows(face.other()) }
