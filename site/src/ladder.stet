@@ -30,6 +30,10 @@ pub type Ladder {
   pub readonly paintwork: Paintwork = Paintwork(),
   // An outfit that has been chosen, and can't be painted on until the ladder is at rest.
   pub readonly waiting: Outfit? = none,
+  // The face that the top block last landed on.
+  pub readonly top_face: Face = :first,
+  // What a puzzle is scored by. It's kept here so that no way of making a move can miss it.
+  pub readonly move_count: Int = 0,
 }
   claim fewest_blocks <= @blocks.size <= most_blocks
   // The blocks never change order.
@@ -48,9 +52,12 @@ pub type Ladder {
   }
   // No choice is left waiting at rest.
   claim if @is_at_rest() { @waiting is none }
+  // The top block never reaches its other face unnoticed.
+  claim not @blocks[0].shows(@top_face.other())
 
 pub fn Ladder.new(length: Length) -> Ladder {
   claim result.blocks.size == length and result.is_at_rest() and result.tucked.is_empty()
+  claim result.move_count == 0
 
   Ladder { blocks: List.filled_by(length, at => Block(at + 1, :first)), tucked: Map() }
 }
@@ -221,6 +228,24 @@ pub fn Ladder.apply(edit self, move: Move) -> Bool {
     }
   }
 
+  // The top block has been tipped when it lands on the face that it didn't start from.
+  claim (@top_face != old @top_face) == @top().shows((old @top_face).other())
+
+  // That counts one move, and so does each peg, block, tuck, pull and choice, unless it's refused
+  // or dropped. Nothing else counts.
+  spec is_by_hand = match move {
+    :pinch(_) | :release(_) | :add_block | :remove_block => true
+    :tuck(_, _) | :pull(_) | :choose(_) => true
+    else => false
+  }
+
+  claim if (old @move_count).abs() < Int.max_value() {
+    @move_count
+      == old @move_count
+        + (if (result and is_by_hand) or @top_face != old @top_face { 1 } else { 0 })
+        - (if @is_at_rest() and latest == @outfit_on_stage() { 1 } else { 0 })
+  }
+
   if not @allows(move) { return false }
   match move {
     :topple(at) => @blocks[at].goal = @blocks[at].goal.other()
@@ -235,12 +260,22 @@ pub fn Ladder.apply(edit self, move: Move) -> Bool {
     :choose(choice) => @waiting = choice
   }
 
+  var counted = if move is :topple(_) | :swing(_, _) | :turn_top_back { 0 } else { 1 }
+  if @blocks[0].shows(@top_face.other()) {
+    @top_face = @top_face.other()
+    counted += 1
+  }
+
   // Only at rest is one face hidden on every block.
   if @waiting is some(choice) and are_at_rest(@blocks) {
+    // A choice that's already on the front is dropped, and so no longer counts.
+    if @paintwork.outfit(@blocks[0].goal) == choice { counted -= 1 }
     @paintwork.repaint(@blocks[0].goal.other(), choice)
     @waiting = none
   }
 
+  // No move may panic, even after more of them than an Int can count.
+  @move_count = @move_count.saturating_add(counted)
   true
 }
 

@@ -124,3 +124,49 @@ test "the last block stays on while one of its ribbons has a ticket" {
   expect not ladder.allows(:remove_block)
   expect ladder.apply(:pull(:mint)) and ladder.allows(:remove_block)
 }
+
+test "each peg, block, tuck, pull and choice counts one, and a refused move counts nothing" {
+  var ladder = Ladder(5)
+  moves: List<Move> = [
+    :pinch(2),
+    :release(2),
+    :add_block,
+    :remove_block,
+    :tuck(:gold, middle_of_third),
+    :pull(:gold),
+    :choose(:mermaid),
+  ]
+
+  for done, move in moves { expect ladder.apply(move) and ladder.move_count == done + 1 }
+
+  refused: Move = each(:pinch(0), :release(2), :remove_block, :pull(:gold), :choose(:ringmaster))
+  expect not ladder.apply(refused) and ladder.move_count == 7
+}
+
+test "a tip counts as the top block lands, unless it lands where it started" {
+  var ladder = Ladder(5)
+  for tips in 0..2 {
+    expect ladder.apply(:topple(0)) and ladder.apply(:swing(0, 1799))
+    expect ladder.apply(:turn_top_back) and ladder.apply(:swing(0, half_turn))
+    expect ladder.apply(:topple(0)) and ladder.apply(:swing(0, 1799))
+    expect ladder.move_count == tips
+    expect ladder.apply(:swing(0, 1)) and ladder.move_count == tips + 1
+    for at in 1..5 { tumble(edit ladder, at) }
+  }
+
+  expect ladder.move_count == 2
+}
+
+test "a peg that goes with its block isn't counted as taken off" {
+  var ladder = Ladder(6)
+  expect ladder.apply(:pinch(5)) and ladder.apply(:remove_block) and ladder.move_count == 2
+}
+
+test "a waiting choice counts at once, and stops counting only if it's dropped" {
+  (choice, count) = each((Outfit.mermaid, 3), (Outfit.ringmaster, 2))
+  var ladder = Ladder(5)
+  tumble(edit ladder, 0)
+  expect ladder.apply(:choose(choice)) and ladder.move_count == 2
+  for at in [1, 0, 2, 1, 3, 2, 4, 3, 4] { tumble(edit ladder, at) }
+  expect ladder.is_at_rest() and ladder.move_count == count
+}
