@@ -25,19 +25,6 @@ pub fn while_tucking(ladder: Ladder, ticket: Ticket) -> Caption {
   }
 }
 
-pub fn whereabouts(ladder: Ladder, ticket: Ticket) -> Text {
-  ribbon = ladder.tucked.get(ticket) else return "In your pocket"
-  hinge = ladder.hinge(ribbon.hinge)
-  if hinge.is_folded() {
-    return "Shut between blocks {hinge.upper.number} and {hinge.lower.number}"
-  }
-
-  block = ladder.blocks[ladder.block_under(ribbon)]
-  place = "block {block.number}, {ribbon.strand.name} ribbon"
-  if block.shows(ribbon.face()) { return "Front of {place}" }
-  if block.shows(ribbon.face().other()) { "Back of {place}" } else { "In midair on {place}" }
-}
-
 fn while_resting(ladder: Ladder) -> Caption {
   Caption {
     headline: "Presenting the {ladder.outfit_on_stage().title}",

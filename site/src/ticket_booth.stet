@@ -1,6 +1,6 @@
 // The three tickets: where each one is, and the button that tucks, fetches or finds it.
 import ./hand
-import ./narration
+import ./place { place_of }
 import ./ribbon { Ribbon, Ticket }
 import ./show
 
@@ -67,11 +67,7 @@ pub view TicketBooth() {
       <li class.in-hand={@in_hand == ticket}>
         <Stub ticket={ticket}/>
         <span class="whereabouts">
-          if @in_hand == ticket {
-            "In your hand"
-          } else {
-            {narration.whereabouts(show.ladder, ticket)}
-          }
+          if @in_hand == ticket { "In your hand" } else { {place_of(show.ladder, ticket).words()} }
         </span>
         <button
           class="small"
