@@ -5,11 +5,11 @@ import ./geometry
 import ./hinge
 import ./ladder { Move }
 import ./narration
+import ./puzzle { opening_length }
 import ./ribbon { Ticket }
 import ./sway { Sway }
 import ./toy { Toy }
 
-const opening_length = 6
 const slow_motion_rate = 0.2
 
 // A tumble is easiest to follow from a little to one side.
