@@ -52,9 +52,7 @@ pub fn Poster.matches_ticket(self, ladder: Ladder, ticket: Ticket) -> Bool {
 
 pub fn Poster.matches(self, ladder: Ladder) -> Bool {
   // No block of a ladder that matches is part way over.
-  claim if result {
-    ladder.blocks.all(block => block.shows(:first) or block.shows(:second))
-  }
+  claim if result { ladder.blocks.all(block => block.shows(block.goal)) }
 
   @matches_length(ladder)
     and (every at in 0..@outfits.size { @matches_block(ladder, at) })
@@ -64,6 +62,5 @@ pub fn Poster.matches(self, ladder: Ladder) -> Bool {
 // This is none for a block that's part way over, or isn't there.
 fn outfit_shown(ladder: Ladder, at: Int) -> Outfit? {
   block = try ladder.blocks.get(at)
-  if block.shows(:first) { return ladder.paintwork.outfit(:first) }
-  if block.shows(:second) { ladder.paintwork.outfit(:second) } else { none }
+  if block.is_turning() { none } else { ladder.paintwork.outfit(block.goal) }
 }

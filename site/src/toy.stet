@@ -286,7 +286,7 @@ fn tipping_speed(block: Block) -> F64 { 1.5 + 4.5 * (0.8 * radians_done(block)).
 
 fn radians_done(block: Block) -> F64 { (F64(half_turn - block.turn_left()) / 10.0).to_radians() }
 
-fn can_fall(ladder: Ladder) -> Bool {
+pub fn can_fall(ladder: Ladder) -> Bool {
   any at in 0..ladder.blocks.size { can_fall_at(ladder, at) }
 }
 
