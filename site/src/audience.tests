@@ -1,5 +1,5 @@
 // What someone in the audience can see, read back from the page for the page tests.
-import test_tabs { BrowserTab, css, open_blank_tab }
+import test_tabs { BrowserTab, css, open_blank_tab, wait }
 
 // Sound needs Chromium, and tests there pay for every frame. So the page is muted, and gets fewer
 // frames than usual.
@@ -32,4 +32,25 @@ fn painting(tab: BrowserTab, number: Int) -> Text {
   face = if is_upright { "first" } else { "second" }
   address = tab.attribute(css(".spotlight .block-{number} .{face} image"), "href") else ""
   address.replace("/art/", "").replace(".svg", "")
+}
+
+pub fn whereabouts(tab: BrowserTab) -> List<Text> { tab.texts(css(".whereabouts")) }
+
+// Presses a button that changes the ladder, and waits for the curtain to open.
+pub fn change_scene(tab: BrowserTab, button: Str) {
+  tab.click(button)
+  wait(800ms)
+}
+
+pub fn open_puzzle(tab: BrowserTab, title: Str) {
+  tab.click("Puzzles")
+  change_scene(tab, title)
+}
+
+// Presses each button in turn, and lets everything stop after each.
+pub fn press_each(tab: BrowserTab, buttons: List<Text>) {
+  for button in buttons {
+    tab.click(button)
+    wait(if button == "Tip the top" { 3s } else { 600ms })
+  }
 }

@@ -21,8 +21,8 @@ data Tap { box: BoundingBox, screen: Text }
 
 // Taps the middle of the box, and lets any waves run out.
 fn tap_in(tab: BrowserTab, box: BoundingBox, company: Company) -> Tap {
-  is_help_open = tab.count(css("dialog")) > 0
-  (sheet, heading) = if is_help_open {
+  is_dialog_open = tab.count(css("dialog")) > 0
+  (sheet, heading) = if is_dialog_open {
     (css("dialog"), css("dialog h2"))
   } else {
     (css("main"), css("h1"))
@@ -36,22 +36,26 @@ fn tap_in(tab: BrowserTab, box: BoundingBox, company: Company) -> Tap {
   tab.finger_up()
   if company is :stays_down | :lands_later { tab.finger_up(finger: 2) }
   wait(600ms)  // Any sooner, and the next tap could be dropped as half of a double tap.
-  expect becomes_true(8s, () => not headline(tab).ends_with("!"))
+  expect becomes_true(8s, () => not headline(tab).ends_with("!") and tab.count(css(".closed")) == 0)
   Tap { box, screen: tab.screen() }
 }
 
 // Taps each control that the page opens with, whatever they are, and then those that come and go.
+// The list of puzzles would cover the others, so it's among the later ones.
 fn tour_with_one_finger() -> List<Tap> {
   tab = take_a_seat(has_touch_screen: true)
   var taps = List<Tap>()
-  controls = css("button:not(.vacancy), [role=switch]")
+  controls = css("button:not(.vacancy, .box-office *), [role=switch]")
   for at in 0..tab.count(controls) {
     taps.push(tap_in(tab, tab.bounding_boxes(controls)[at], :absent))
   }
 
-  for control in ["Back to the show", "Block 1, left ribbon", css(".spotlight .tucked")] {
-    taps.push(tap_in(tab, tab.bounding_box(control), :absent))
-  }
+  later: List<Text> = [
+    "Back to the show", "Block 1, left ribbon", css(".spotlight .tucked"), "Puzzles", "Low Tide",
+    "Remove a block", "Start again", "Free play",
+  ]
+
+  for control in later { taps.push(tap_in(tab, tab.bounding_box(control), :absent)) }
 
   tab.close()
   taps

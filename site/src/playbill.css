@@ -1,5 +1,5 @@
 .masthead {
-  padding: clamp(1rem, 6vh - 1.6rem, 2.4rem) 1.5rem;
+  padding: clamp(1rem, 6vh - 1.6rem, 2.4rem) 1.5rem 1rem;
   text-align: center;
 }
 
@@ -12,7 +12,7 @@
 }
 
 h1 {
-  margin: 0;
+  margin: 0 0 .8rem;
   font: 700 1.1rem / 1.15 var(--font-heading);
   letter-spacing: .3em;
   text-transform: uppercase;

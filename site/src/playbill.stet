@@ -1,5 +1,6 @@
 // The bill beside the stage, which has the title and the rest of the controls.
 import icons { Icon }
+import ./box_office { BoxOffice }
 import ./clatter
 import ./ladder { fewest_blocks }
 import ./secret { Secret }
@@ -11,6 +12,7 @@ pub view Masthead() {
   <header class="masthead">
     <p class="billing">"Twice nightly, in wood and ribbon"</p>
     <h1>"The " <em>"Quick Change"</em> " Ladder"</h1>
+    <BoxOffice/>
   </header>
 }
 

@@ -5,10 +5,9 @@ import ./geometry
 import ./hinge
 import ./ladder { Move }
 import ./narration
-import ./puzzle { opening_length }
 import ./ribbon { Ticket }
 import ./sway { Sway }
-import ./toy { Toy }
+import ./theater { Bill, Theater }
 
 const slow_motion_rate = 0.2
 
@@ -19,14 +18,18 @@ const widest_front_yaw = 60
 // A hidden tab gets no frames, and the wave should still be there when the audience comes back.
 const longest_frame_ms = 50.0
 
-var plaything = Toy(opening_length)
+var house = Theater()
 
 pub var rocking = Sway()
 pub var is_slow = false
 
 // How far the ladder is turned to one side, in degrees.
 pub var yaw = best_yaw
+var free_play_yaw = best_yaw
 
+live plaything = @house.toy()
+pub live puzzle = @house.attempt?.puzzle
+pub live is_curtain_closed = @house.is_curtain_closed
 pub live ladder = @plaything.ladder
 pub live paintwork = @ladder.paintwork
 pub live poses = geometry.poses(@ladder)
@@ -34,20 +37,20 @@ live is_moving = @plaything.is_moving()
 pub live is_backed_up = @plaything.is_backed_up()
 pub live caption = narration.caption(@plaything)
 
-pub fn tip() { @plaything.tip() }
+pub fn tip() { @house.perform(:tip) }
 
 pub fn send_three_waves() {
   for _ in 0..3 { tip() }
 }
 
-pub fn hold_top(angle: Turn) { @plaything.hold_top(angle) }
+pub fn hold_top(angle: Turn) { @house.perform(:hold_top(angle)) }
 
-pub fn let_go() { @plaything.let_go() }
+pub fn let_go() { @house.perform(:let_go) }
 
-pub fn find(ticket: Ticket) { @plaything.find(ticket) }
+pub fn find(ticket: Ticket) { @house.perform(:find(ticket)) }
 
 // Does nothing if the rules refuse the move.
-pub fn attempt(move: Move) { _ = @plaything.apply(move) }
+pub fn attempt(move: Move) { @house.perform(:make(move)) }
 
 pub fn toggle_pinch(at: Int) {
   attempt(if @ladder.is_pinched(at) { :release(at) } else { :pinch(at) })
@@ -61,8 +64,21 @@ pub fn face_the_audience() {
   if @yaw.abs() > widest_front_yaw { @yaw = best_yaw }
 }
 
+pub fn close_curtain() {
+  if not @is_curtain_closed and @puzzle is none { @free_play_yaw = @yaw }
+  @house.close_curtain()
+}
+
+pub fn put_on(bill: Bill) {
+  @house.put_on(bill)
+  @yaw = if bill == :free_play { @free_play_yaw } else { best_yaw }
+  @rocking = Sway()
+}
+
+pub fn open_curtain() { @house.open_curtain() }
+
 task run_clock {
-  run while @is_moving or not @rocking.is_still()
+  run while not @is_curtain_closed and (@is_moving or not @rocking.is_still())
 
   var last_frame = await Window.next_frame()
   loop {
@@ -76,7 +92,7 @@ fn pass_time(frame_ms: F64) {
   ms = if @is_slow { frame_ms * slow_motion_rate } else { frame_ms }
   @rocking.advance(ms)
   if not @is_moving { return }
-  for at in @plaything.advance(ms) {
+  for at in @house.advance(ms) {
     // A block falls forward when it's turning the inside of its lower hinge away.
     @rocking.jolt(@ladder.blocks[at].goal != hinge.inner_face(at))
     clatter.clack(at)

@@ -73,10 +73,20 @@
   inset-block: 0;
   width: var(--curtain-width);
   box-shadow: 0 0 28px 6px #000a, inset 0 -220px 120px -80px #0008;
+  transition: width .45s ease-in-out, border-radius .45s ease-in-out;
 }
 
 .curtain.left { left: 0; border-bottom-right-radius: 70% 75%; }
 .curtain.right { right: 0; border-bottom-left-radius: 70% 75%; }
+
+.closed .curtain { width: 50.5%; border-radius: 0; }
+
+/* A new ladder is its full size by the time that the curtain opens. */
+.closed :global(.rig) { transition: none; }
+
+@media (prefers-reduced-motion: reduce) {
+  .curtain { transition: none; }
+}
 
 .valance {
   inset: 0 0 auto;

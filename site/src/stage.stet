@@ -8,7 +8,7 @@ import ./ticket_booth
 const mirror_yaw = 196.0
 
 pub view Stage() {
-  <section class="stage" id="stage" aria-label="Stage">
+  <section class="stage" class.closed={show.is_curtain_closed} id="stage" aria-label="Stage">
     <div class="scene">
       <figure class="wing drawing">
         <div class="frame"><SideView/></div>

@@ -1,9 +1,7 @@
 import test_tabs { BrowserTab, css, wait }
-import ./audience { headline, hint, take_a_seat }
+import ./audience { headline, hint, take_a_seat, whereabouts }
 
 with test_tabs
-
-fn whereabouts(tab: BrowserTab) -> List<Text> { tab.texts(css(".whereabouts")) }
 
 // Whether the gold ticket is drawn at this place on the ladder, and nowhere else on it.
 fn is_drawn_at(tab: BrowserTab, place: Str) -> Bool {
