@@ -10,6 +10,7 @@
   --rule: #d9c39a;
   --brass: #e2b354;
   --velvet: #8f1a28;
+  --matched: #1d6b3c;
   --wood: #dcae72;
   --middle-ribbon: #ff8fa3;
   --outer-ribbon: #8fe3dc;

@@ -54,3 +54,8 @@ pub fn press_each(tab: BrowserTab, buttons: List<Text>) {
     wait(if button == "Tip the top" { 3s } else { 600ms })
   }
 }
+
+pub fn tally(tab: BrowserTab) -> Text { tab.texts(css(".tally")).join("") }
+
+// What the poster asks for that isn't ticked yet.
+pub fn unmet(tab: BrowserTab) -> List<Text> { tab.texts(css(".want:not(.met) .wording")) }

@@ -30,7 +30,7 @@ li { margin: 0; }
 
 li button {
   display: grid;
-  align-content: center;
+  grid-template: 1fr 1fr / 2rem minmax(0, 1fr);
   gap: .15rem .7rem;
   width: 100%;
   height: 100%;
@@ -43,5 +43,6 @@ li button {
 
 li button:hover { border-color: var(--velvet); }
 li [aria-current="true"] { box-shadow: 0 0 0 2px var(--velvet); }
-strong { color: var(--velvet); font: 700 1.05rem / 1.15 var(--font-heading); }
-.record { font-size: .82rem; }
+.miniature { grid-row: span 2; justify-self: center; font-size: calc(5.6rem / var(--blocks)); }
+strong { align-self: end; color: var(--velvet); font: 700 1.05rem / 1.15 var(--font-heading); }
+.record { align-self: start; font-size: .82rem; }

@@ -1,6 +1,7 @@
 // The list of puzzles, and the buttons that lead from one ladder to another.
 import widgets/dialog
 import ./curtain
+import ./portrait { Portrait }
 import ./puzzle { Puzzle }
 import ./show
 
@@ -45,6 +46,9 @@ view PuzzleList(on.close) {
               on.close()
             }
           >
+            <span class="miniature" style.--blocks={puzzle.poster().outfits.size}>
+              <Portrait puzzle={puzzle} ticked={[]}/>
+            </span>
             <strong>{puzzle.title}</strong>
             <span class="record" id="record-{puzzle.name}">"Par {puzzle.par}"</span>
           </button>

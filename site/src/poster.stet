@@ -42,6 +42,10 @@ pub fn Poster.matches_block(self, ladder: Ladder, at: Int) -> Bool {
   outfit_shown(ladder, at) == @outfits[at]
 }
 
+pub fn Poster.blocks_matched(self, ladder: Ladder) -> List<Int> {
+  List.filled_by(@outfits.size, at => at).filter(at => @matches_block(ladder, at))
+}
+
 pub fn Poster.matches_run(self, ladder: Ladder, run: Run) -> Bool {
   every at in run.from..run.to { @matches_block(ladder, at) }
 }

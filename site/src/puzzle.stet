@@ -1,4 +1,5 @@
 // The puzzles. Each has a poster to match, and a solution that takes as few moves as there can be.
+import ./block { Face }
 import ./ladder { Move }
 import ./poster { Poster }
 import ./ribbon { Ribbon }
@@ -165,4 +166,11 @@ pub fn Puzzle.solution(self) -> List<Move> {
       tip,
     ]
   }
+}
+
+// The face that a block ends up showing, which decides the prop that the poster draws on it.
+pub fn Puzzle.face_in_solution(self, at: Int) -> Face {
+  top: Face = if @solution().count(move => move == tip) % 2 == 0 { :first } else { :second }
+  outfits = @poster().outfits
+  if outfits[at] == outfits[0] { top } else { top.other() }
 }

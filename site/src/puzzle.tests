@@ -11,6 +11,7 @@ test "each solution strikes its pose in par, and no sooner" {
 
     expect puzzle.poster().matches(toy.ladder)
     expect toy.ladder.move_count == puzzle.par and puzzle.solution().size == puzzle.par
+    for at, block in toy.ladder.blocks { expect block.shows(puzzle.face_in_solution(at)) }
   }
 }
 

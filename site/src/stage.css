@@ -10,13 +10,14 @@
 }
 
 .scene {
+  --beam: 50%;
   display: grid;
   grid-template: minmax(0, 1fr) / minmax(0, 1fr) 2.1fr minmax(0, 1fr);
   padding: 0 calc(var(--curtain-width) + 1.5vw);
   background:
-    radial-gradient(ellipse 24% 3.5% at 50% 100%, #ffd98a66, transparent),
-    conic-gradient(from 166deg at 50% -45%, transparent, #ffe2a81f 4deg 24deg, transparent 28deg),
-    radial-gradient(ellipse 55% 70% at 50% 45%, #4d2245, transparent);
+    radial-gradient(ellipse 24% 3.5% at var(--beam) 100%, #ffd98a66, transparent),
+    conic-gradient(from 166deg at var(--beam) -45%, transparent, #ffe2a81f 4deg 24deg, transparent 28deg),
+    radial-gradient(ellipse 55% 70% at var(--beam) 45%, #4d2245, transparent);
   isolation: isolate;
 }
 
@@ -62,6 +63,28 @@
   inset: 0;
   background: linear-gradient(55deg, transparent 40%, #fff2 41% 50%, transparent 51% 54%, #fff2 55% 57%, transparent 58%) #39456633;
 }
+
+/* The poster takes one wing, and the drawing joins the mirror in the other. */
+.with-poster {
+  --beam: 60%;
+  grid-template: "poster ladder mirror" minmax(0, 1fr) "poster ladder drawing" minmax(0, 1fr) / minmax(0, 2.3fr) minmax(0, 2.3fr) minmax(0, 1fr);
+  padding-inline: calc(var(--curtain-width) + .6vw);
+}
+
+.with-poster > :global(.billboard) {
+  grid-area: poster;
+  place-self: center;
+  width: min(100%, 24em);
+  height: min(100% - 44px, 52em);
+  margin-top: 28px;
+  font-size: clamp(11px, min(1.7cqw, 2.2vh), 18px);
+}
+
+.with-poster .spotlight { grid-area: ladder; }
+.with-poster .wing { grid-template-rows: auto auto; gap: .3rem; width: min(100%, 12.5vh); margin: 0; }
+.with-poster .mirror { grid-area: mirror; align-self: end; }
+.with-poster .drawing { grid-area: drawing; align-self: start; margin-top: .6rem; }
+.with-poster .wing small { display: none; }
 
 .curtain, .valance {
   position: absolute;

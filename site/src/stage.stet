@@ -1,4 +1,5 @@
 // The toy theater that the ladder hangs in.
+import ./billboard { Billboard }
 import ./narration
 import ./rig { Rig }
 import ./show
@@ -9,7 +10,10 @@ const mirror_yaw = 196.0
 
 pub view Stage() {
   <section class="stage" class.closed={show.is_curtain_closed} id="stage" aria-label="Stage">
-    <div class="scene">
+    <div class="scene" class.with-poster={show.puzzle is not none}>
+      if show.puzzle is some(puzzle) and show.count is some(count) {
+        <Billboard puzzle={puzzle} count={count}/>
+      }
       <figure class="wing drawing">
         <div class="frame"><SideView/></div>
         <figcaption>"From the side" <small>"Each block just turns over."</small></figcaption>

@@ -23,8 +23,9 @@ pub fn Theater.toy(self) -> read Toy {
 // Whether the same ladder is still on stage, and the free-play one is untouched if it's set aside.
 spec fn is_same_scene(was: Theater, now: Theater) -> Bool {
   match was.attempt {
-    some(begun) =>
-      now.attempt is some(attempt) and carries_on(begun, attempt) and identical(now.free_play, was.free_play)
+    some(begun) => now.attempt is some(attempt)
+      and carries_on(begun, attempt)
+      and identical(now.free_play, was.free_play)
     none => now.attempt is none
   }
 }

@@ -1,0 +1,83 @@
+.billboard {
+  display: grid;
+  grid-template: auto auto minmax(0, 1fr) auto / minmax(0, 1fr);
+  gap: .55em;
+  padding: 1.1em;
+  border-radius: 3px;
+  outline: 3px double var(--velvet);
+  outline-offset: -.5em;
+  background:
+    radial-gradient(ellipse at 50% 45%, transparent 25%, var(--paper) 72%),
+    repeating-conic-gradient(at 50% 45%, #f3d493 0 7.5deg, var(--paper) 0 15deg);
+  box-shadow: 0 14px 30px #000a;
+  color: var(--ink);
+  line-height: 1.15;
+}
+
+h2 {
+  margin: 0;
+  color: #b3232f;
+  font: italic 700 1.6em / 1 var(--font-heading);
+  text-align: center;
+  text-shadow: .06em .06em #f0cf8a;
+}
+
+.tally {
+  display: flex;
+  justify-content: space-evenly;
+  margin: 0;
+  padding: .2em 0;
+  background: var(--velvet);
+  color: var(--paper);
+  font: 1.1em / 1.15 var(--font-heading);
+  white-space: nowrap;
+  clip-path: polygon(0 0, 100% 0, calc(100% - .5em) 50%, 100% 100%, 0 100%, .5em 50%);
+}
+
+.tally strong { color: #ffe49a; font-size: 1.2em; font-variant-numeric: lining-nums; }
+
+.pose {
+  --block-height: min(100cqh / var(--blocks), (100cqw - 7.2em) / 1.6);
+  display: flex;
+  align-items: center;
+  justify-content: center;
+  gap: .4em;
+  container-type: size;
+}
+
+.pose > :global(.portrait) { font-size: var(--block-height); }
+ul { display: flex; flex-direction: column; margin: 0; padding: 0; }
+.want { display: flex; align-items: center; gap: .35em; margin: 0; }
+
+/* Each run's words stand beside its blocks, in a bracket. */
+.runs { height: calc(var(--blocks) * var(--block-height)); }
+
+.runs .want {
+  flex-basis: 0;
+  min-height: 0;
+  margin: 1px 0;
+  padding-left: .3em;
+  border-left: 2px solid var(--velvet);
+}
+
+.runs small { display: block; color: inherit; font-size: .85em; line-height: 1; }
+.runs strong { display: block; font: 700 1em / 1 var(--font-heading); }
+
+.small-print { gap: .25em; padding-top: .4em; border-top: 1px solid var(--velvet); font-size: .9em; }
+.sample { flex: none; width: 1.7em; }
+.wording::first-letter { text-transform: uppercase; }
+
+.mark {
+  display: grid;
+  flex: none;
+  place-content: center;
+  width: 1.15em;
+  height: 1.15em;
+  border: 1.5px solid #8a7047;
+  border-radius: 50%;
+  background: var(--paper);
+}
+
+.mark :global(svg) { width: .85em; height: .85em; stroke-width: 4; }
+.met .mark { border-color: var(--matched); background: var(--matched); color: #fff; }
+.runs .met { border-color: var(--matched); }

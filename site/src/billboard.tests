@@ -1,0 +1,84 @@
+import test_tabs { BrowserTab, css, wait }
+import ./audience {
+  change_scene, open_puzzle, paintings, press_each, take_a_seat, tally, unmet, whereabouts,
+}
+
+with test_tabs
+
+fn pictured(tab: BrowserTab, count: Int) -> Text {
+  List
+    .filled_by(count, at => {
+      address = tab.attribute(css(".billboard .panel:nth-child({at + 1}) image"), "href") else ""
+      address.replace("/art/", "").replace(".svg", "")
+    })
+    .join(" ")
+}
+
+test "the poster gives the pose in words and as a picture, and free play has none" {
+  tab = take_a_seat()
+  expect tab.count(css(".billboard")) == 0
+  open_puzzle(tab, "The Concertina")
+  expect tab.texts(css(".wording")) == [
+    "1 and 2 Harlequin", "3 to 5 Mermaid", "6 and 7 Harlequin", "7 blocks", "gold: In your pocket",
+    "rose: Shut between blocks 2 and 3", "mint: In your pocket",
+  ]
+
+  expect tab.texts(css(".met .wording")) == ["gold: In your pocket", "mint: In your pocket"]
+  expect pictured(tab, 7) == "harlequin harlequin mermaid mermaid mermaid props-second props-second"
+  expect tab.count(css(".billboard .pinned")) == 1 and tab.count(css(".billboard .shut .rose")) == 1
+  expect tally(tab) == "Moves 0 Par 9"
+}
+
+test "each block that matches is ticked in the picture, even if its run doesn't" {
+  tab = take_a_seat()
+  open_puzzle(tab, "Half and Half")
+  press_each(tab, ["Pinch block 2", "Tip the top"])
+  expect unmet(tab) == ["1 to 3 Sorceress"]
+  expect tab.count(css(".tick")) == 4 and tab.count(css(".tick-2, .tick-3")) == 0
+}
+
+test "a ticket under the wrong ribbon is all that isn't ticked (case 3)" {
+  tab = take_a_seat()
+  open_puzzle(tab, "Now You See It")
+  press_each(tab, ["Harlequin", "Tuck the gold ticket", "Block 3, left ribbon", "Tip the top"])
+  expect whereabouts(tab)[0] == "Back of block 4, left ribbon" and tab.count(css(".tick")) == 6
+  expect unmet(tab) == ["gold: Back of block 3, middle ribbon"]
+}
+
+test "looking and fiddling cost nothing, nor does a tip that has no room (case 5)" {
+  set_time_limit(120s)
+  tab = take_a_seat()
+  open_puzzle(tab, "The Concertina")
+  tab.point_at(css(".spotlight .block-1"), 50, 30)
+  tab.pointer_down()
+  tab.point_at(css(".spotlight .block-1"), 50, 80)
+  wait(500ms)
+  expect paintings(tab)[0] == "falling"
+  tab.pointer_up()
+  wait(1s)
+  press_each(tab, [
+    "Slow motion",
+    "Slow motion",
+    "Tuck the gold ticket",
+    "Put away the gold ticket",
+  ])
+  tab.type("Turn", "60")
+  expect tally(tab) == "Moves 0 Par 9"
+  press_each(tab, ["Pinch block 3", "Three waves"])
+  wait(3s)
+  expect tally(tab) == "Moves 3 Par 9"
+}
+
+test "Start again resets the count, and Find counts its pegs and its tip (case 6)" {
+  tab = take_a_seat()
+  open_puzzle(tab, "The Concertina")
+  press_each(tab, ["Add a block", "Pinch block 3", "Tip the top"])
+  change_scene(tab, "Start again")
+  expect tally(tab) == "Moves 0 Par 9" and tab.texts(css(".length")) == ["6 blocks"]
+  press_each(tab, ["Tuck the gold ticket", "Block 1, left ribbon", "Tip the top"])
+  press_each(tab, ["Pinch block 3", "Pinch block 5"])
+  expect tally(tab) == "Moves 4 Par 9"
+  tab.click("Find the gold ticket")
+  wait(3s)
+  expect whereabouts(tab)[0] == "Front of block 1, left ribbon" and tally(tab) == "Moves 7 Par 9"
+}
