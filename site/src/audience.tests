@@ -59,3 +59,11 @@ pub fn tally(tab: BrowserTab) -> Text { tab.texts(css(".tally")).join("") }
 
 // What the poster asks for that isn't ticked yet.
 pub fn unmet(tab: BrowserTab) -> List<Text> { tab.texts(css(".want:not(.met) .wording")) }
+
+// How many stars the stage is showing, which is 0 until a puzzle is solved.
+pub fn stars(tab: BrowserTab) -> Int { tab.count(css(".headline .won")) }
+
+pub const concertina_in_nine: List<Text> = [
+  "Add a block", "Harlequin", "Tip the top", "Mermaid", "Tuck the rose ticket",
+  "Block 2, middle ribbon", "Pinch block 6", "Tip the top", "Pinch block 3", "Tip the top",
+]

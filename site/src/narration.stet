@@ -1,4 +1,5 @@
 // What the page says about the ladder.
+import ./attempt { Score }
 import ./ladder { Ladder }
 import ./ribbon { Ribbon, Strand, Ticket }
 import ./toy { Toy }
@@ -22,6 +23,15 @@ pub fn while_tucking(ladder: Ladder, ticket: Ticket) -> Caption {
     } else {
       "No empty ribbon is in view. Let the ladder hang open first."
     },
+  }
+}
+
+pub fn once_solved(score: Score) -> Caption {
+  over = score.moves - score.puzzle.par
+  verdict = if over <= 0 { "That's par!" } else { "That's {over} over par." }
+  Caption {
+    headline: "Solved in {score.moves}",
+    hint: "{verdict} Next on the bill: {score.puzzle.next().title}.",
   }
 }
 

@@ -30,6 +30,7 @@ var free_play_yaw = best_yaw
 live plaything = @house.toy()
 pub live puzzle = @house.attempt?.puzzle
 pub live count = @house.attempt?.count()
+pub live score = @house.attempt?.score()
 pub live is_curtain_closed = @house.is_curtain_closed
 pub live ladder = @plaything.ladder
 pub live paintwork = @ladder.paintwork

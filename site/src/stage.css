@@ -153,6 +153,9 @@
 .apron button.tip { background: linear-gradient(#ffe49a, var(--brass)); color: var(--ink); }
 .apron button.tip:hover { filter: brightness(1.08); }
 
+.apron button.next { background: linear-gradient(#c22f3b, var(--velvet)); }
+.headline :global(.stars) { margin-left: .35em; }
+
 @media (max-height: 520px) {
   .wing { grid-template-rows: auto; width: 17vh; }
   .wing figcaption { display: none; }

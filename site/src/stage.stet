@@ -1,6 +1,8 @@
 // The toy theater that the ladder hangs in.
 import ./billboard { Billboard }
+import ./curtain
 import ./narration
+import ./ovation { Ovation, Stars }
 import ./rig { Rig }
 import ./show
 import ./side_view { SideView }
@@ -24,6 +26,7 @@ pub view Stage() {
         <figcaption>"From behind" <small>"The next outfit waits upside down."</small></figcaption>
       </figure>
     </div>
+    if show.score is some(score) { <Ovation score={score}/> }
     <div class="curtain left"></div>
     <div class="curtain right"></div>
     <div class="valance"></div>
@@ -34,14 +37,28 @@ pub view Stage() {
 view Apron() {
   live caption = match ticket_booth.in_hand {
     some(ticket) => narration.while_tucking(show.ladder, ticket)
-    none => show.caption
+    none => if show.score is some(score) { narration.once_solved(score) } else { show.caption }
   }
 
   <footer class="apron">
     <div class="words">
-      <p class="headline" role="status">{@caption.headline}</p>
+      <p class="headline" role="status">
+        {@caption.headline}
+        if show.score is some(score) { <Stars count={score.puzzle.stars(score.moves)}/> }
+      </p>
       <p class="hint">{@caption.hint}</p>
     </div>
+    if show.score is some(score) {
+      <button
+        class="next"
+        on.click={
+          curtain.change_to(:puzzle(score.puzzle.next()))
+          Window.focus("tip")  // This button is about to go.
+        }
+      >
+        "Next puzzle"
+      </button>
+    }
     <button aria-disabled={show.is_backed_up} on.click={show.send_three_waves()}>
       "Three waves"
     </button>

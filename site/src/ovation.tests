@@ -1,0 +1,59 @@
+import test_tabs { css }
+import ./audience {
+  change_scene, concertina_in_nine, headline, hint, open_puzzle, press_each, stars, take_a_seat,
+  tally, unmet,
+}
+
+with test_tabs
+
+test "par earns three stars and an ovation, and the next puzzle is offered (case 1)" {
+  tab = take_a_seat()
+  open_puzzle(tab, "Half and Half")
+  press_each(tab, ["Pinch block 4"])
+  expect not tab.is_visible("Next puzzle") and tab.count(css(".ovation")) == 0
+  press_each(tab, ["Tip the top"])
+  expect headline(tab) == "Solved in 2" and stars(tab) == 3 and tab.count(css(".ovation")) == 1
+  expect hint(tab) == "That's par! Next on the bill: Role Reversal."
+  change_scene(tab, "Next puzzle")
+  expect tab.texts(css(".billboard h2")) == ["Role Reversal"] and tally(tab) == "Moves 0 Par 3"
+  expect stars(tab) == 0 and tab.count(css(".ovation")) == 0 and tab.is_focused("Tip the top")
+}
+
+test "a wave that passes through the pose doesn't solve it, and two over earns two stars (case 2)" {
+  tab = take_a_seat()
+  open_puzzle(tab, "Half and Half")
+  press_each(tab, ["Tip the top"])
+  expect tally(tab) == "Moves 1 Par 2" and stars(tab) == 0
+  press_each(tab, ["Tip the top", "Pinch block 4", "Tip the top"])
+  expect headline(tab) == "Solved in 4" and stars(tab) == 2
+  expect hint(tab) == "That's 2 over par. Next on the bill: Role Reversal."
+}
+
+test "three over earns one star, and the score is fixed while play goes on" {
+  tab = take_a_seat()
+  open_puzzle(tab, "Half and Half")
+  press_each(tab, [
+    "Pinch block 5", "Pinch block 5", "Pinch block 6", "Pinch block 4", "Tip the top",
+  ])
+  press_each(tab, ["Add a block"])
+  expect unmet(tab) == ["6 blocks"] and tally(tab) == "Moves 5 Par 2"
+  expect headline(tab) == "Solved in 5" and stars(tab) == 1
+}
+
+test "Now You See It is solved in three, but not with the wrong ribbon (case 3)" {
+  (ribbon, outcome) = each(
+    ("Block 4, middle ribbon", "Solved in 3"),
+    ("Block 3, left ribbon", "Presenting the Harlequin"),
+  )
+  tab = take_a_seat()
+  open_puzzle(tab, "Now You See It")
+  press_each(tab, ["Harlequin", "Tuck the gold ticket", ribbon, "Tip the top"])
+  expect headline(tab) == outcome
+}
+
+test "The Concertina is solved in nine (case 4)" {
+  tab = take_a_seat()
+  open_puzzle(tab, "The Concertina")
+  press_each(tab, concertina_in_nine)
+  expect headline(tab) == "Solved in 9" and stars(tab) == 3 and unmet(tab).is_empty()
+}
