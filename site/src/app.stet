@@ -2,6 +2,7 @@ import ./clatter
 import ./fingers
 import ./keys
 import ./playbill { Masthead, Playbill }
+import ./prompter
 import ./stage { Stage }
 
 // Nothing is saved but the sound setting, so a reload starts afresh.

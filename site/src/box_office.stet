@@ -14,6 +14,7 @@ pub view BoxOffice() {
     </button>
     if show.puzzle is some(puzzle) {
       <button class="small" on.click={curtain.change_to(:puzzle(puzzle))}>"Start again"</button>
+      <button class="small" on.click={curtain.change_to(:show_me(puzzle))}>"Show me"</button>
       <button
         class="small"
         on.click={

@@ -1,10 +1,10 @@
 // What the page says about the ladder.
-import ./attempt { Score }
-import ./ladder { Ladder }
+import ./attempt { Attempt, Score }
+import ./ladder { Ladder, Move }
 import ./ribbon { Ribbon, Strand, Ticket }
 import ./toy { Toy }
 
-pub data Caption { headline: Text, hint: Text }
+pub data Caption { headline: Text, hint: Text, stars: Int? = none }
 
 pub fn caption(toy: Toy) -> Caption {
   if toy.ladder.is_at_rest() { return while_resting(toy.ladder) }
@@ -26,12 +26,50 @@ pub fn while_tucking(ladder: Ladder, ticket: Ticket) -> Caption {
   }
 }
 
-pub fn once_solved(score: Score) -> Caption {
+pub fn in_a_puzzle(attempt: Attempt) -> Caption {
+  if attempt.moves_shown is some(shown) { return while_showing(attempt, shown) }
+  if attempt.score() is some(score) { return once_solved(score) }
+  usual = caption(attempt.toy)
+  if not attempt.is_helped { return usual }
+  Caption {
+    headline: if attempt.solved_in is none { usual.headline } else { "That's the pose" },
+    hint: "There's no score after Show me. Start again to earn your stars.",
+  }
+}
+
+fn while_showing(attempt: Attempt, shown: Int) -> Caption {
+  par = attempt.puzzle.par
+  if shown == 0 {
+    return Caption { headline: "Watch closely: {par} moves", hint: "A move of your own stops the lesson." }
+  }
+
+  (name, hint) = describe(attempt.puzzle.solution()[shown - 1], attempt.toy.ladder)
+  Caption { headline: "{shown} of {par}: {name}", hint }
+}
+
+// The name of a move that has just been made, and a word about it.
+fn describe(move: Move, ladder: Ladder) -> (Text, Text) {
+  match move {
+    :topple(0) => ("Tip the top", "A wave turns each block, until a peg or another wave stops it.")
+    :pinch(at) => ("Pinch block {at + 1}", "The next wave will stop there.")
+    :add_block => ("Add a block", "That makes {ladder.blocks.size}.")
+    :remove_block => ("Remove a block", "That leaves {ladder.blocks.size}.")
+    :choose(outfit) => ("Choose the {outfit.title}", "It's painted on the back.")
+    :tuck(ticket, ribbon) => (
+      "Tuck the {ticket.name} ticket",
+      "It goes under block {ladder.block_under(ribbon) + 1}'s {ribbon.strand.name} ribbon.",
+    )
+    else => panic("no solution has this kind of move")
+  }
+}
+
+fn once_solved(score: Score) -> Caption {
   over = score.moves - score.puzzle.par
   verdict = if over <= 0 { "That's par!" } else { "That's {over} over par." }
   Caption {
     headline: "Solved in {score.moves}",
     hint: "{verdict} Next on the bill: {score.puzzle.next().title}.",
+    stars: score.puzzle.stars(score.moves),
   }
 }
 

@@ -31,13 +31,17 @@ live plaything = @house.toy()
 pub live puzzle = @house.attempt?.puzzle
 pub live count = @house.attempt?.count()
 pub live score = @house.attempt?.score()
+pub live is_showing = @house.attempt?.moves_shown is not none
 pub live is_curtain_closed = @house.is_curtain_closed
 pub live ladder = @plaything.ladder
 pub live paintwork = @ladder.paintwork
 pub live poses = geometry.poses(@ladder)
-live is_moving = @plaything.is_moving()
+pub live is_moving = @plaything.is_moving()
 pub live is_backed_up = @plaything.is_backed_up()
-pub live caption = narration.caption(@plaything)
+pub live caption = match @house.attempt {
+  some(current) => narration.in_a_puzzle(current)
+  none => narration.caption(@plaything)
+}
 
 pub fn tip() { @house.perform(:tip) }
 
@@ -65,6 +69,8 @@ pub fn turn_to(degrees: Int) { @yaw = degrees }
 pub fn face_the_audience() {
   if @yaw.abs() > widest_front_yaw { @yaw = best_yaw }
 }
+
+pub fn show_next_move() { @house.show_next_move() }
 
 pub fn close_curtain() {
   if not @is_curtain_closed and @puzzle is none { @free_play_yaw = @yaw }

@@ -36,15 +36,15 @@ pub view Stage() {
 
 view Apron() {
   live caption = match ticket_booth.in_hand {
-    some(ticket) => narration.while_tucking(show.ladder, ticket)
-    none => if show.score is some(score) { narration.once_solved(score) } else { show.caption }
+    some(ticket) if not show.is_showing => narration.while_tucking(show.ladder, ticket)
+    else => show.caption
   }
 
   <footer class="apron">
     <div class="words">
       <p class="headline" role="status">
         {@caption.headline}
-        if show.score is some(score) { <Stars count={score.puzzle.stars(score.moves)}/> }
+        if @caption.stars is some(count) { <Stars count={count}/> }
       </p>
       <p class="hint">{@caption.hint}</p>
     </div>
