@@ -3,10 +3,11 @@ import ./fingers
 import ./keys
 import ./playbill { Masthead, Playbill }
 import ./prompter
+import ./scorebook
 import ./stage { Stage }
 
-// Nothing is saved but the sound setting, so a reload starts afresh.
-claim never uses Storage.set except [clatter.toggle]
+// Nothing is saved but the sound setting and the best scores, so a reload starts free play afresh.
+claim never uses Storage.set except [clatter.toggle, scorebook.reconcile]
 
 view Page() {
   <main

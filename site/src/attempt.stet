@@ -3,7 +3,7 @@ import ./gesture { Gesture }
 import ./puzzle { Puzzle, opening_length }
 import ./toy { Toy }
 
-// Only this file can make a score.
+// Only an attempt can make a score.
 pub type Score { pub readonly puzzle: Puzzle, pub readonly moves: Int }
 
 pub type Attempt {

@@ -46,3 +46,4 @@ li [aria-current="true"] { box-shadow: 0 0 0 2px var(--velvet); }
 .miniature { grid-row: span 2; justify-self: center; font-size: calc(5.6rem / var(--blocks)); }
 strong { align-self: end; color: var(--velvet); font: 700 1.05rem / 1.15 var(--font-heading); }
 .record { align-self: start; font-size: .82rem; }
+.record :global(.stars) { font-size: 1.1rem; }

@@ -1,8 +1,10 @@
 // The list of puzzles, and the buttons that lead from one ladder to another.
 import widgets/dialog
 import ./curtain
+import ./ovation { Stars }
 import ./portrait { Portrait }
 import ./puzzle { Puzzle }
+import ./scorebook
 import ./show
 
 pub view BoxOffice() {
@@ -33,6 +35,9 @@ view PuzzleList(on.close) {
   <dialog.Dialog class="puzzle-list" aria-label="Strike a pose" on.close={on.close()}>
     <h2>"Strike a pose"</h2>
     <p>"Make the ladder match the poster, in as few moves as you can."</p>
+    if scorebook.has_failed {
+      <p class="alert warning">"This browser wouldn't save a score, so it may be lost on a reload."</p>
+    }
     <ol>
       for puzzle in Puzzle.all {
         <li>
@@ -51,7 +56,13 @@ view PuzzleList(on.close) {
               <Portrait puzzle={puzzle} ticked={[]}/>
             </span>
             <strong>{puzzle.title}</strong>
-            <span class="record" id="record-{puzzle.name}">"Par {puzzle.par}"</span>
+            <span class="record" id="record-{puzzle.name}">
+              "Par {puzzle.par}"
+              if show.bests.get(puzzle) is some(best) {
+                " · Best {best} "
+                <Stars count={puzzle.stars(best)}/>
+              }
+            </span>
           </button>
         </li>
       }

@@ -5,6 +5,7 @@ import ./geometry
 import ./hinge
 import ./ladder { Move }
 import ./narration
+import ./puzzle { Puzzle }
 import ./ribbon { Ticket }
 import ./sway { Sway }
 import ./theater { Bill, Theater }
@@ -32,6 +33,7 @@ pub live puzzle = @house.attempt?.puzzle
 pub live count = @house.attempt?.count()
 pub live score = @house.attempt?.score()
 pub live is_showing = @house.attempt?.moves_shown is not none
+pub live bests = @house.bests
 pub live is_curtain_closed = @house.is_curtain_closed
 pub live ladder = @plaything.ladder
 pub live paintwork = @ladder.paintwork
@@ -71,6 +73,8 @@ pub fn face_the_audience() {
 }
 
 pub fn show_next_move() { @house.show_next_move() }
+
+pub fn recall_best(solved: Puzzle, moves: Int) { @house.recall_best(solved, moves) }
 
 pub fn close_curtain() {
   if not @is_curtain_closed and @puzzle is none { @free_play_yaw = @yaw }

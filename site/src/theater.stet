@@ -1,6 +1,7 @@
 // Which ladder is on stage: the free-play one, or a puzzle's. Gestures and time reach only that
 // one, and only while the curtain is open.
 import ./attempt { Attempt, carries_on }
+import ./bests { Bests, is_noted }
 import ./gesture { Gesture }
 import ./puzzle { Puzzle, opening_length }
 import ./toy { Toy }
@@ -12,6 +13,7 @@ pub type Theater {
   // This is none in free play.
   pub readonly attempt: Attempt? = none,
   pub readonly is_curtain_closed: Bool = false,
+  pub readonly bests: Bests = Bests(),
 }
 
 pub fn Theater.new() -> Theater { Theater { free_play: Toy(opening_length) } }
@@ -30,9 +32,22 @@ spec fn is_same_scene(was: Theater, now: Theater) -> Bool {
   }
 }
 
+// Whether the bests are as they were, apart from the visitor's own solving of the puzzle on stage.
+spec fn is_fairly_scored(was: Theater, now: Theater) -> Bool {
+  if now.attempt is some(attempt) and not attempt.is_helped and attempt.solved_in is some(moves) {
+    is_noted(was.bests, now.bests, attempt.puzzle, moves)
+  } else {
+    now.bests == was.bests
+  }
+}
+
 pub fn Theater.perform(edit self, gesture: Gesture) {
   claim is_same_scene(old self, self) and @is_curtain_closed == old @is_curtain_closed
-  claim if old @is_curtain_closed { identical(self, old self) }
+  claim if old @is_curtain_closed {
+    identical(self, old self)
+  } else {
+    is_fairly_scored(old self, self)
+  }
 
   if @is_curtain_closed { return }
   if edit @attempt is some(attempt) {
@@ -40,19 +55,40 @@ pub fn Theater.perform(edit self, gesture: Gesture) {
   } else {
     _ = gesture.perform(edit @free_play)
   }
+
+  @keep_score()
 }
 
 // Lets time pass, and returns the positions of the blocks that landed.
 pub fn Theater.advance(edit self, ms: F64) -> List<Int> {
   claim is_same_scene(old self, self) and @is_curtain_closed == old @is_curtain_closed
-  claim if old @is_curtain_closed { identical(self, old self) }
+  claim if old @is_curtain_closed {
+    identical(self, old self)
+  } else {
+    is_fairly_scored(old self, self)
+  }
 
   if @is_curtain_closed { return [] }
-  if edit @attempt is some(attempt) { attempt.advance(ms) } else { @free_play.advance(ms) }
+  landed = if edit @attempt is some(attempt) { attempt.advance(ms) } else { @free_play.advance(ms) }
+  @keep_score()
+  landed
+}
+
+fn Theater.keep_score(edit self) {
+  if @attempt?.score() is some(score) { @bests.note(score.puzzle, score.moves) }
+}
+
+// Takes in a score from an earlier visit, or from another tab.
+pub fn Theater.recall_best(edit self, puzzle: Puzzle, moves: Int) {
+  claim is_noted(old @bests, @bests, puzzle, moves)
+  claim identical(self, Theater { ..old self, bests: @bests })
+
+  @bests.note(puzzle, moves)
 }
 
 pub fn Theater.show_next_move(edit self) {
   claim is_same_scene(old self, self) and identical(@free_play, old @free_play)
+  claim @bests == old @bests
   claim if old @is_curtain_closed { identical(self, old self) }
 
   if not @is_curtain_closed and edit @attempt is some(attempt) { attempt.show_next_move() }
@@ -73,7 +109,7 @@ pub fn Theater.open_curtain(edit self) {
 // Replaces the ladder on stage.
 pub fn Theater.put_on(edit self, bill: Bill) {
   require @is_curtain_closed
-  claim @is_curtain_closed and identical(@free_play, old @free_play)
+  claim identical(self, Theater { ..old self, attempt: @attempt })
   claim @attempt == match bill {
     :free_play => none
     :puzzle(puzzle) => some(Attempt(puzzle, is_helped: false))
