@@ -16,9 +16,21 @@
   min-height: 22rem;
 }
 
-@media (max-width: 860px) {
-  .theater { display: block; }
+/* On an upright phone the stage stays put, and the controls share the screen with it. The rest
+   of them peep out below, and scroll by themselves. */
+@media (max-width: 860px) and (not ((max-height: 520px) and (min-width: 600px))) {
+  .theater {
+    grid-template: auto minmax(0, 1fr) clamp(9rem, 32.5%, 17rem) / minmax(0, 1fr);
+    height: 100dvh;
+    min-height: 34rem;
+  }
 
-  /* The top of the controls peeps out below, to show that there's more. */
-  .theater > :global(.stage) { position: relative; height: calc(100svh - 6.5rem); }
+  .theater > :global(.stage) { position: relative; grid-area: 2 / 1; height: auto; min-height: 0; }
+  .theater > :global(.playbill) { overflow-y: auto; }
+}
+
+/* On its side, it has the two columns of a desk. */
+@media (max-height: 520px) and (min-width: 600px) {
+  .theater { grid-template-columns: 20rem minmax(0, 1fr); }
+  .theater > :global(.stage) { min-height: 0; }
 }

@@ -37,7 +37,7 @@ h2 {
 .tally strong { color: #ffe49a; font-size: 1.2em; font-variant-numeric: lining-nums; }
 
 .pose {
-  --block-height: min(100cqh / var(--blocks), (100cqw - 7.2em) / 1.6);
+  --block-height: min(100cqh / var(--blocks), (100cqw - 7.6em) / 1.6);
   display: flex;
   align-items: center;
   justify-content: center;
@@ -81,3 +81,17 @@ ul { display: flex; flex-direction: column; margin: 0; padding: 0; }
 .mark :global(svg) { width: .85em; height: .85em; stroke-width: 4; }
 .met .mark { border-color: var(--matched); background: var(--matched); color: #fff; }
 .runs .met { border-color: var(--matched); }
+
+@media (max-width: 860px), (max-height: 520px) {
+  .billboard { gap: .35em; padding: .8em; outline-width: 1px; outline-offset: -.35em; }
+  h2 { font-size: 1.35em; }
+  .small-print { gap: .15em; font-size: 1em; line-height: 1.05; }
+  .sample { display: none; }
+}
+
+/* With more width than height, the picture gets a column to itself. */
+@media (max-height: 520px) and (min-width: 760px) {
+  .billboard { grid-template: auto auto minmax(0, 1fr) / 13.5em minmax(0, 1fr); }
+  .small-print { gap: .6em; }
+  .pose { grid-row: span 3; order: -1; }
+}

@@ -47,3 +47,8 @@ li [aria-current="true"] { box-shadow: 0 0 0 2px var(--velvet); }
 strong { align-self: end; color: var(--velvet); font: 700 1.05rem / 1.15 var(--font-heading); }
 .record { align-self: start; font-size: .82rem; }
 .record :global(.stars) { font-size: 1.1rem; }
+
+@media (max-width: 860px), (max-height: 520px) {
+  .box-office button { min-height: 2.1rem; padding-inline: .2rem; }
+  .box-office .primary { padding-inline: .9rem; }
+}

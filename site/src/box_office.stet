@@ -36,7 +36,9 @@ view PuzzleList(on.close) {
     <h2>"Strike a pose"</h2>
     <p>"Make the ladder match the poster, in as few moves as you can."</p>
     if scorebook.has_failed {
-      <p class="alert warning">"This browser wouldn't save a score, so it may be lost on a reload."</p>
+      <p class="alert warning">
+        "This browser wouldn't save a score, so it may be lost on a reload."
+      </p>
     }
     <ol>
       for puzzle in Puzzle.all {

@@ -40,7 +40,10 @@ pub fn in_a_puzzle(attempt: Attempt) -> Caption {
 fn while_showing(attempt: Attempt, shown: Int) -> Caption {
   par = attempt.puzzle.par
   if shown == 0 {
-    return Caption { headline: "Watch closely: {par} moves", hint: "A move of your own stops the lesson." }
+    return Caption {
+      headline: "Watch closely: {par} moves",
+      hint: "A move of your own stops the lesson.",
+    }
   }
 
   (name, hint) = describe(attempt.puzzle.solution()[shown - 1], attempt.toy.ladder)

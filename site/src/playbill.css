@@ -71,12 +71,25 @@ h2 {
 .turntable { flex: 0 0 62%; }
 .turntable input { flex: 1; width: 0; min-height: 0; }
 
-@media (max-width: 860px) {
-  .masthead { padding: .5rem; }
+@media (max-width: 860px), (max-height: 520px) {
+  .masthead { display: flex; align-items: center; justify-content: space-between; gap: .5rem; padding: .3rem .6rem; }
   .billing { display: none; }
-  .playbill { max-width: 32rem; margin: auto; }
+  h1 { margin: 0; font-size: .62rem; letter-spacing: .1em; }
+  h1 em { display: inline; font-size: clamp(1.1rem, 3vh, 1.4rem); }
+
+  /* A puzzle's buttons need the whole row. */
+  .in-puzzle h1 { position: absolute; width: 1px; height: 1px; overflow: hidden; }
+  .in-puzzle > :global(.box-office) { flex: 1; }
+
+  .playbill { padding: 0 max(.6rem, 50% - 16rem) .6rem; }
+  .act { position: relative; gap: .25rem; padding: .3rem 0; }
   .act:first-child { border: 0; }
-  .stepper button, .pegs button { width: 2.4rem; height: 2.4rem; }
-  h1 { font-size: .8rem; letter-spacing: .15em; }
-  h1 em { display: inline; font-size: 1.7rem; }
+  h2 { font-size: .9rem; }
+
+  /* The tickets and the outfits speak for themselves. */
+  .pictured h2 { position: absolute; width: 1px; height: 1px; overflow: hidden; }
+
+  .stepper button, .pegs button { width: 2.2rem; height: 2.2rem; }
+  .pegs { flex: 1; justify-content: end; gap: .15rem; }
+  .turntable { min-height: 2.2rem; }
 }

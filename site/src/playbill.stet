@@ -9,7 +9,7 @@ import ./ticket_booth { TicketBooth }
 import ./wardrobe { Wardrobe }
 
 pub view Masthead() {
-  <header class="masthead">
+  <header class="masthead" class.in-puzzle={show.puzzle is not none}>
     <p class="billing">"Twice nightly, in wood and ribbon"</p>
     <h1>"The " <em>"Quick Change"</em> " Ladder"</h1>
     <BoxOffice/>
@@ -20,15 +20,15 @@ pub view Playbill() {
   <div class="playbill">
     <Act title="Build it taller"><Length/></Act>
     <Act title="Pinch a block"><Pegs/></Act>
-    <Act title="Make a ticket vanish"><TicketBooth/></Act>
-    <Act title="Choose the next outfit"><Wardrobe/></Act>
+    <Act title="Make a ticket vanish" class="pictured"><TicketBooth/></Act>
+    <Act title="Choose the next outfit" class="pictured"><Wardrobe/></Act>
     <Act title="Look closer"><Viewing/></Act>
     <Secret/>
   </div>
 }
 
-view Act(title: Str, children: view()) {
-  <section class="act">
+view Act(title: Str, children: view(), ...section) {
+  <section class="act" ...>
     <h2>{title}</h2>
     children()
   </section>

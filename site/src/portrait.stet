@@ -14,7 +14,9 @@ pub view Portrait(puzzle: Puzzle, ticked: [Int]) {
     for at, outfit in @poster.outfits key at {
       <div class="panel" class.creased={at > 0 and outfit != @poster.outfits[at - 1]}>
         <Painting outfit={outfit} face={puzzle.face_in_solution(at)} at={at}/>
-        if ticked.has(at) { <span class="tick tick-{at + 1}"><Icon name={icons.check}/></span> }
+        if ticked.has(at) {
+          <span class="tick tick-{at + 1}"><Icon name={icons.check}/></span>
+        }
       </div>
     }
     for ticket in Ticket.all {

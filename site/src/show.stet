@@ -40,6 +40,7 @@ pub live paintwork = @ladder.paintwork
 pub live poses = geometry.poses(@ladder)
 pub live is_moving = @plaything.is_moving()
 pub live is_backed_up = @plaything.is_backed_up()
+
 pub live caption = match @house.attempt {
   some(current) => narration.in_a_puzzle(current)
   none => narration.caption(@plaything)

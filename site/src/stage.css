@@ -3,7 +3,7 @@
   position: relative;
   display: grid;
   grid-template: minmax(0, 1fr) auto / minmax(0, 1fr);
-  container: stage / inline-size;
+  container: stage / size;
   overflow: clip;
   background: #1b0d1d;
   color: var(--paper);
@@ -32,8 +32,8 @@
   grid-template: auto 3.6rem / minmax(0, 1fr);
   gap: .6rem;
   place-self: center;
-  width: min(100%, 23vh);
-  margin: 6vh 0 0;
+  width: min(100%, 23cqh);
+  margin: 6cqh 0 0;
 }
 
 .wing figcaption { color: var(--brass); font: italic 1.05rem / 1.2 var(--font-heading); text-align: center; }
@@ -81,7 +81,7 @@
 }
 
 .with-poster .spotlight { grid-area: ladder; }
-.with-poster .wing { grid-template-rows: auto auto; gap: .3rem; width: min(100%, 12.5vh); margin: 0; }
+.with-poster .wing { grid-template-rows: auto auto; gap: .3rem; width: min(100%, 12cqh); margin: 0; }
 .with-poster .mirror { grid-area: mirror; align-self: end; }
 .with-poster .drawing { grid-area: drawing; align-self: start; margin-top: .6rem; }
 .with-poster .wing small { display: none; }
@@ -156,20 +156,37 @@
 .apron button.next { background: linear-gradient(#c22f3b, var(--velvet)); }
 .headline :global(.stars) { margin-left: .35em; }
 
-@media (max-height: 520px) {
-  .wing { grid-template-rows: auto; width: 17vh; }
-  .wing figcaption { display: none; }
-}
-
 @container stage (max-width: 680px) {
   .scene, .curtain { --curtain-width: 9px; }
   .scene { grid-template-columns: minmax(0, 1fr) 2.7fr minmax(0, 1fr); }
+  .wing { margin-top: 28px; }
   .wing figcaption { font-size: .8rem; }
   .wing small { display: none; }
   .frame { aspect-ratio: 1 / 3; border-width: 3px; }
-  .apron { flex-wrap: wrap; justify-content: center; height: auto; padding: 1.2rem .8rem .7rem; }
-  .words { flex-basis: 100%; height: 3.6rem; text-align: center; }
-  .headline { font-size: 1.25rem; }
-  .hint { font-size: .82rem; }
-  .apron button { height: 2.75rem; }
+  .apron { flex-wrap: wrap; justify-content: center; gap: .2rem .5rem; height: auto; padding: .95rem .5rem .4rem; }
+  .words { flex-basis: 100%; height: 2.5rem; text-align: center; }
+  .headline { font-size: 1.1rem; line-height: 1.1; }
+  .hint { font-size: .75rem; line-height: 1.05; }
+  .apron button { height: 2.4rem; padding: 0 .8rem; font-size: 1rem; }
+
+  .with-poster { --beam: 64%; grid-template-columns: minmax(0, 3.6fr) minmax(0, 3.2fr) minmax(0, 1fr); }
+  .with-poster > :global(.billboard) { height: min(100% - 32px, 52em); margin-top: 24px; }
+  .with-poster .wing { width: min(100%, 10.5cqh); }
+  .with-poster .wing figcaption { display: none; }
+}
+
+@media (max-height: 520px) {
+  .wing { grid-template-rows: auto; width: min(100%, 17vh); }
+  .wing figcaption { display: none; }
+  .with-poster .wing { width: min(100%, 10.5cqh); }
+}
+
+@media (max-height: 520px) and (min-width: 760px) {
+  .apron { flex-wrap: nowrap; gap: .3rem; height: 4.3rem; padding: .9rem .5rem .15rem; }
+  .with-poster { --beam: 71%; grid-template-columns: minmax(0, 5.2fr) minmax(0, 2.7fr) minmax(0, 1fr); }
+  .with-poster > :global(.billboard) { width: min(100%, 30em); }
+  .words { height: auto; text-align: start; }
+  .headline { font-size: 1rem; line-height: 1.1; }
+  .hint { font-size: .72rem; line-height: 1.05; }
+  .apron button { height: 2.4rem; padding: 0 .6rem; font-size: .9rem; }
 }

@@ -21,3 +21,11 @@
 .stub :is(path, rect) { stroke: var(--ink); stroke-width: .8; }
 .stub path { stroke-width: 1.6; }
 .stub text { fill: var(--ink); font: 700 9px var(--font-heading); text-anchor: middle; }
+
+@media (max-width: 860px), (max-height: 520px) {
+  .booth { grid-template-columns: repeat(3, minmax(0, 1fr)); gap: .5rem; }
+  .booth li { grid-template: 2.1rem 1.6rem / minmax(0, 1fr) 3.9rem; gap: .15rem .2rem; }
+  .booth .stub { max-height: 100%; }
+  .booth button { height: 100%; padding: 0; }
+  .whereabouts { grid-area: 2 / span 2; font-size: .7rem; text-align: center; }
+}

@@ -54,7 +54,7 @@ fn run(errand: Errand, ticket: Ticket) {
   if errand is :pick_up | :find { bring_ribbons_into_sight() }
 }
 
-// The ladder may have been turned round, and on a phone the stage is a screen away.
+// The ladder may have been turned round, and a very small window may have scrolled past it.
 fn bring_ribbons_into_sight() {
   show.face_the_audience()
   Window.scroll_into_view("stage")

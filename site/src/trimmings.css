@@ -65,3 +65,11 @@
   width: .78em;
   transform: rotateX(90deg);
 }
+
+/* The blocks are small on a phone, and a near miss would pinch one. So a ribbon takes a press
+   anywhere on its share of the face. */
+@media (max-width: 860px), (max-height: 520px) {
+  .strap .vacancy { border-width: 2px; box-shadow: 0 0 0 1px var(--ink), 0 0 5px 2px #ffd75e; }
+  .vacancy::after { content: ""; position: absolute; inset: -.12em -.18em; }
+  .middle .vacancy::after { inset-inline: -.58em; }
+}

@@ -26,3 +26,8 @@ img {
 button:hover:not([aria-disabled="true"]) img { translate: 0 -2px; }
 [aria-pressed="true"] { color: var(--velvet); font-weight: 700; }
 [aria-pressed="true"] img { box-shadow: 0 0 0 2px var(--paper), 0 0 0 4px var(--velvet); }
+
+@media (max-width: 860px), (max-height: 520px) {
+  .wardrobe button { justify-items: center; gap: .2rem; padding-top: 3px; line-height: 1; }
+  img { width: 2.9rem; aspect-ratio: 1 / .85; }
+}

@@ -189,7 +189,7 @@ test "a finger that slides off an outfit, or scrolls from one, doesn't choose it
   tab.finger_up()
   tab.resize(360, 700)
   tab.finger_down("Harlequin", 20, 10)
-  tab.finger_move("Harlequin", 20, 70)
+  tab.finger_move("Harlequin", 20, -50)
   tab.finger_up()
   wait(1s)
   expect has_opening_outfits(tab) and note(tab) == ""

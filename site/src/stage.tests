@@ -1,0 +1,129 @@
+import test_tabs { BoundingBox, BrowserTab, css, wait }
+import ./audience { headline, open_puzzle, press_each, take_a_seat, tally }
+import ./puzzle { Puzzle }
+
+with test_tabs
+
+fn holds(outer: BoundingBox, inner: BoundingBox) -> Bool {
+  outer.x - 0.5 <= inner.x
+    and outer.y - 0.5 <= inner.y
+    and inner.x + inner.width <= outer.x + outer.width + 0.5
+    and inner.y + inner.height <= outer.y + outer.height + 0.5
+}
+
+fn hold_phone(tab: BrowserTab, width: Int, height: Int) -> BoundingBox {
+  tab.resize(width, height)
+  wait(500ms)
+  BoundingBox { x: 0.0, y: 0.0, width: F64(width), height: F64(height) }
+}
+
+// Expects the whole ladder, and any poster, to be on the screen with nothing over them.
+fn expect_stage_in_sight(tab: BrowserTab, screen: BoundingBox) {
+  scene = tab.bounding_box(css(".scene"))
+  poster = css(".billboard")
+  posters: List<BoundingBox> = if tab.count(poster) > 0 { tab.bounding_boxes(poster) } else { [] }
+  expect holds(screen, scene) and not tab.overflows_horizontally(css("html"))
+  for block in tab.bounding_boxes(css(".spotlight .block")) {
+    expect holds(scene, block) and not posters.any(box => box.overlaps(block))
+  }
+
+  expect posters.all(box => holds(scene, box))
+}
+
+test "on a phone, every move can be made with the whole ladder and the poster in sight" {
+  set_time_limit(120s)
+  (width, height) = each((390, 800), (844, 390))
+  is_puzzle = each(false, true)
+  tab = take_a_seat(has_touch_screen: true)
+  screen = hold_phone(tab, width, height)
+  if is_puzzle { open_puzzle(tab, "The Grand Finale") }
+  for _ in 0..6 { tab.press("a") }
+  wait(500ms)
+  controls: List<Text> = [
+    "Mermaid", "Tuck the mint ticket", "Block 2, middle ribbon", "Pull out the mint ticket",
+    "Pinch block 12", "Remove a block", "Add a block", "Pinch block 2", "Tip the top",
+  ]
+
+  for control in controls {
+    tab.focus(control)  // This scrolls to it, if it's out of sight.
+    box = tab.bounding_box(control)
+    expect holds(screen, box) and box.width > 6.0
+    expect_stage_in_sight(tab, screen)
+    tab.tap(control)
+    wait(600ms)
+  }
+
+  expect headline(tab) == "Holding 1 wave" and (not is_puzzle or tally(tab) == "Moves 14 Par 13")
+}
+
+test "on a phone, the opening ladder's controls need no scrolling" {
+  set_time_limit(120s)
+  (width, height) = each((390, 800), (844, 390))
+  tab = take_a_seat()
+  screen = hold_phone(tab, width, height)
+  open_puzzle(tab, "Half and Half")
+  scene = tab.bounding_box(css(".scene"))
+  for box in tab.bounding_boxes(css(":is(.box-office, .apron, .act) button")) {
+    expect holds(screen, box) and not box.overlaps(scene) and min(box.width, box.height) >= 32.0
+  }
+}
+
+test "every poster has room for its picture and its words" {
+  set_time_limit(120s)
+  (width, height) = each((390, 800), (844, 390), (1280, 800))
+  tab = take_a_seat()
+  screen = hold_phone(tab, width, height)
+  for puzzle in Puzzle.all {
+    open_puzzle(tab, puzzle.title)
+    expect_stage_in_sight(tab, screen)
+    poster = tab.bounding_box(css(".billboard"))
+    parts = tab.bounding_boxes(css(".billboard :is(h2, .tally, .portrait, .wording)"))
+    for at, part in parts {
+      expect holds(poster, part) and not parts[..at].any(other => other.overlaps(part))
+    }
+
+    expect tab.bounding_box(css(".billboard .portrait")).height > 190.0
+  }
+}
+
+test "on a phone, a tap just beside a lit ribbon tucks the ticket, and doesn't pinch" {
+  set_time_limit(120s)
+  tab = take_a_seat(has_touch_screen: true)
+  _ = hold_phone(tab, 390, 800)
+  press_each(tab, ["Tuck the gold ticket"])
+  tab.finger_down(css(".spotlight .block-4"), 15, 30)
+  tab.finger_up()
+  expect tab.texts(css(".whereabouts"))[0] == "Front of block 4, middle ribbon"
+}
+
+// Presses Tab until the control has the focus, and then Enter.
+fn key_in(tab: BrowserTab, control: Str) {
+  for _ in 0..60 {
+    if tab.is_focused(control) { break }
+    tab.press("tab")
+  }
+
+  expect tab.is_focused(control)
+  tab.press("enter")
+  wait(if control == "Tip the top" { 3s } else { 800ms })
+}
+
+test "a puzzle can be opened, solved and left with Tab and Enter alone" {
+  set_time_limit(120s)
+  tab = take_a_seat()
+  controls: List<Text> = [
+    "Puzzles",
+    "Now You See It",
+    "Harlequin",
+    "Tuck the gold ticket",
+    "Block 4, middle ribbon",
+    "Tip the top",
+  ]
+
+  for control in controls { key_in(tab, control) }
+  expect headline(tab) == "Solved in 3"
+  key_in(tab, "Next puzzle")
+  expect tab.texts(css(".billboard h2")) == ["The Borrowed Belt"]
+  key_in(tab, "Free play")
+  expect tab.count(css(".billboard")) == 0 and tab.is_focused("Tip the top")
+}
