@@ -17,6 +17,8 @@ live setting = storage.slot("sound", true)
 pub live is_on = @setting.value
 
 pub fn toggle() {
+  // The slot would store a copy of damaged text, and the page may keep nothing of the kind.
+  if @setting.is_unreadable { _ = Storage.set(:local, "sound", none) }
   @setting.set(not @is_on)
   wake()
 }

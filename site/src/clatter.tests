@@ -15,3 +15,13 @@ test "a wave runs to its end with the sound on, and muting outlasts a reload" {
   tab.reload()
   expect not tab.is_checked("Sound")
 }
+
+test "a damaged sound setting is replaced, and no copy of it is kept" {
+  set_time_limit(120s)
+  tab = open_tab("/")
+  tab.store(:local, "sound", "\{oops")
+  tab.reload()
+  expect tab.is_checked("Sound")
+  tab.click("Sound")
+  expect tab.stored_keys(:local) == ["sound"] and tab.stored(:local, "sound") == "false"
+}
