@@ -1,5 +1,5 @@
 import test_tabs { css, wait }
-import ./audience { headline, paintings, placement, take_a_seat }
+import ./audience { change_scene, headline, open_puzzle, paintings, placement, take_a_seat }
 
 with test_tabs
 
@@ -106,4 +106,12 @@ test "a reload starts afresh, and keeps only the sound setting" {
 test "random play doesn't break the page" {
   set_time_limit(120s)
   take_a_seat().run_random_steps(40)
+}
+
+test "random play in a puzzle, or while being shown one, doesn't break the page" {
+  set_time_limit(120s)
+  tab = take_a_seat()
+  open_puzzle(tab, "The Grand Finale")
+  change_scene(tab, each("Start again", "Show me"))
+  tab.run_random_steps(40)
 }

@@ -27,7 +27,7 @@ test "M turns the sound back on" {
 test "the help opens and closes" {
   tab = take_a_seat()
   tab.click("How is it done?")
-  expect tab.is_visible("Send three waves")
+  expect tab.is_visible("Send three waves") and tab.has_text(css("dialog"), "is one move")
   tab.click("Back to the show")
   expect not tab.is_visible("Send three waves")
 }

@@ -22,6 +22,12 @@ pub view Secret() {
         "on the far side. A ticket goes where its ribbon goes. If you lose one, Find takes off the "
         "pegs and brings it to the front."
       </p>
+      <p>
+        <strong>"The puzzles. "</strong>
+        "Match the poster, and let everything stop. Each peg on or off, block, tuck, pull, outfit "
+        "and tip is one move. Par earns three stars, and up to two over earns two. Pegs and the "
+        "outfit on the back don't have to match."
+      </p>
       <shortcuts.Sheet class="keys" commands={keys.commands}/>
       <footer>
         <button class="primary" on.click={@is_open = false}>"Back to the show"</button>
