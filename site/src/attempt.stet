@@ -1,7 +1,7 @@
 // One go at a puzzle, by the visitor or by Show me.
 import ./gesture { Gesture }
 import ./puzzle { Puzzle, opening_length }
-import ./toy { Toy }
+import ./toy { Toy, can_fall }
 
 // Only an attempt can make a score.
 pub type Score { pub readonly puzzle: Puzzle, pub readonly moves: Int }
@@ -32,8 +32,13 @@ pub fn Attempt.new(puzzle: Puzzle, is_helped: Bool) -> Attempt {
   Attempt { puzzle, toy: Toy(opening_length), is_helped, moves_shown }
 }
 
-// A toy counts as moving while a hand holds its top block.
 pub fn is_struck(puzzle: Puzzle, toy: Toy) -> Bool {
+  claim result
+    == (puzzle.poster().matches(toy.ladder)
+      and not can_fall(toy.ladder)
+      and toy.tips_to_land() == 0
+      and not toy.is_held())
+
   not toy.is_moving() and puzzle.poster().matches(toy.ladder)
 }
 

@@ -54,6 +54,8 @@ fn face_after(turnovers: Int) -> Face {
 
 // The face that a block last landed on.
 fn landed_face(ladder: Ladder, at: Int) -> Face {
+  proved require 0 <= at < ladder.blocks.size
+
   if at == 0 { return ladder.top_face }
   block = ladder.blocks[at]
   if block.is_turning() { block.goal.other() } else { block.goal }

@@ -55,8 +55,16 @@ pub fn Poster.matches_ticket(self, ladder: Ladder, ticket: Ticket) -> Bool {
 }
 
 pub fn Poster.matches(self, ladder: Ladder) -> Bool {
-  // No block of a ladder that matches is part way over.
-  claim if result { ladder.blocks.all(block => block.shows(block.goal)) }
+  // It takes the right number of blocks, each landed with the right outfit toward the audience, and
+  // every ticket in its place. Nothing else matters.
+  claim result
+    == (ladder.blocks.size == @outfits.size
+      and (every at, block in ladder.blocks {
+        block.shows(block.goal) and ladder.paintwork.outfit(block.goal) == @outfits[at]
+      })
+      and place_of(ladder, :gold) == @gold
+      and place_of(ladder, :rose) == @rose
+      and place_of(ladder, :mint) == @mint)
 
   @matches_length(ladder)
     and (every at in 0..@outfits.size { @matches_block(ladder, at) })

@@ -81,6 +81,8 @@ pub fn Toy.apply(edit self, move: Move) -> Bool {
 
 pub fn Toy.is_moving(self) -> Bool { @grip is not none or @tips_waiting > 0 or can_fall(@ladder) }
 
+pub spec fn Toy.is_held(self) -> Bool { @grip is not none }
+
 // Whether waves have piled up behind a pinch, all the way to the top block.
 pub fn Toy.is_backed_up(self) -> Bool {
   claim if result { @ladder.blocks.any(block => block.is_pinched) }
