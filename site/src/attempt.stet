@@ -20,6 +20,8 @@ pub type Attempt {
   claim if is_struck(@puzzle, @toy) { @solved_in is not none }
   // Show me never plays in an attempt that could earn a score.
   claim @is_helped or @moves_shown is none
+  // The parade's outfits cost no move, so with them a puzzle could be solved under par.
+  claim @toy.ladder.parade == :barred
 
 pub fn Attempt.new(puzzle: Puzzle, is_helped: Bool) -> Attempt {
   claim result.puzzle == puzzle and result.is_helped == is_helped and result.solved_in is none
@@ -29,7 +31,7 @@ pub fn Attempt.new(puzzle: Puzzle, is_helped: Bool) -> Attempt {
   claim (result.moves_shown is not none) == is_helped
 
   moves_shown: Size? = if is_helped { 0 } else { none }
-  Attempt { puzzle, toy: Toy(opening_length), is_helped, moves_shown }
+  Attempt { puzzle, toy: Toy(opening_length, can_parade: false), is_helped, moves_shown }
 }
 
 pub fn is_struck(puzzle: Puzzle, toy: Toy) -> Bool {

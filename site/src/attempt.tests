@@ -76,10 +76,31 @@ test "Show me solves each puzzle in par, however often it's prompted, and earns 
 test "a refused move doesn't stop Show me, and one that's taken does" {
   var attempt = Attempt(:concertina, is_helped: true)
   attempt.show_next_move()
-  play(edit attempt, [:make(:choose(:ringmaster)), :let_go])
+  play(edit attempt, [:make(:choose(:ringmaster)), :make(:switch_parade), :let_go])
   expect attempt.moves_shown == 1
   play(edit attempt, [each(:tip, :hold_top(10), :make(:pinch(2)))])
   stopped = copy attempt
   attempt.show_next_move()
   expect attempt.moves_shown is none and attempt == stopped
+}
+
+test "a puzzle refuses the parade, which would solve it under par" {
+  rose = Gesture.make(:tuck(:rose, Ribbon { hinge: 1, strand: :middle }))
+  gestures: List<Gesture> = [
+    :make(:switch_parade), :make(:add_block), :tip, rose, :tip, :make(:pinch(5)), :tip,
+    :make(:pinch(2)), :tip,
+  ]
+
+  var free_toy = Toy(6)
+  for gesture in gestures {
+    _ = gesture.perform(edit free_toy)
+    _ = free_toy.advance(5000.0)
+  }
+
+  expect is_struck(:concertina, free_toy) and free_toy.ladder.move_count == 8
+
+  var attempt = Attempt(:concertina, is_helped: false)
+  play(edit attempt, gestures)
+  expect attempt.solved_in is none and attempt.count() == 8
+  expect attempt.toy.ladder.paintwork == Toy(6).ladder.paintwork
 }

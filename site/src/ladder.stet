@@ -23,6 +23,11 @@ pub type Move =
   | tuck(ticket: Ticket, ribbon: Ribbon)
   | pull(ticket: Ticket)
   | choose(choice: Outfit)
+  | switch_parade
+
+// While the costume parade is on, it's `due` to paint the back from a tip or a switching on until
+// the ladder is at rest, and is otherwise `ready`. One that's `barred` can't be switched on.
+pub type Parade = barred | off | ready | due
 
 pub type Ladder {
   pub readonly blocks: List<Block>,
@@ -30,6 +35,7 @@ pub type Ladder {
   pub readonly paintwork: Paintwork = Paintwork(),
   // An outfit that has been chosen, and can't be painted on until the ladder is at rest.
   pub readonly waiting: Outfit? = none,
+  pub readonly parade: Parade,
   // The face that the top block last landed on.
   pub readonly top_face: Face = :first,
   // What a puzzle is scored by. It's kept here so that no way of making a move can miss it.
@@ -50,16 +56,21 @@ pub type Ladder {
   claim every one, ribbon in @tucked {
     every other, its_ribbon in @tucked { one == other or ribbon != its_ribbon }
   }
-  // No choice is left waiting at rest.
-  claim if @is_at_rest() { @waiting is none }
+  // No choice is left waiting at rest, and nor is the parade.
+  claim if @is_at_rest() { @waiting is none and @parade != :due }
   // The top block never reaches its other face unnoticed.
   claim not @blocks[0].shows(@top_face.other())
 
-pub fn Ladder.new(length: Length) -> Ladder {
+pub fn Ladder.new(length: Length, can_parade: Bool = true) -> Ladder {
   claim result.blocks.size == length and result.is_at_rest() and result.tucked.is_empty()
   claim result.move_count == 0
+  claim not result.is_parading() and result.allows(:switch_parade) == can_parade
 
-  Ladder { blocks: List.filled_by(length, at => Block(at + 1, :first)), tucked: Map() }
+  Ladder {
+    blocks: List.filled_by(length, at => Block(at + 1, :first)),
+    tucked: Map(),
+    parade: if can_parade { :off } else { :barred },
+  }
 }
 
 pub fn Ladder.top(self) -> Block { @blocks[0] }
@@ -85,7 +96,19 @@ fn are_at_rest(blocks: [Block]) -> Bool {
 // The outfit that the top block shows, or will show when it lands.
 pub fn Ladder.outfit_on_stage(self) -> Outfit { @paintwork.outfit(@top().goal) }
 
-pub fn Ladder.next_outfit(self) -> Outfit { @waiting else @paintwork.outfit(@top().goal.other()) }
+pub fn Ladder.next_outfit(self) -> Outfit {
+  @outfit_to_paint() else @paintwork.outfit(@top().goal.other())
+}
+
+// The outfit that's waiting for rest, whether it was chosen or is the parade's. As with the outfit
+// on stage, this counts on the top block landing where it's heading.
+pub fn Ladder.outfit_to_paint(self) -> Outfit? {
+  if @waiting is not none { return @waiting }
+  has_moved_on = @parade == :due or (@parade == :ready and @top().goal != @top_face)
+  if has_moved_on { @outfit_on_stage().following() } else { none }
+}
+
+pub fn Ladder.is_parading(self) -> Bool { @parade is :ready | :due }
 
 // The position of the block that a ribbon lies along now.
 pub fn Ladder.block_under(self, ribbon: Ribbon) -> Int { ribbon.block(@hinge(ribbon.hinge).edge()) }
@@ -131,6 +154,7 @@ pub fn Ladder.allows(self, move: Move) -> Bool {
     :tuck(ticket, ribbon) => not @tucked.has(ticket) and @is_in_view(ribbon) and @is_vacant(ribbon)
     :pull(ticket) => @tucked.get(ticket) is some(ribbon) and @is_in_view(ribbon)
     :choose(choice) => choice != @outfit_on_stage()
+    :switch_parade => @parade != :barred
   }
 }
 
@@ -217,13 +241,30 @@ pub fn Ladder.apply(edit self, move: Move) -> Bool {
     result == (choice != (old @paintwork).outfit(@top().goal)) and @blocks == old @blocks
   }
 
-  // The latest choice waits until the ladder is at rest. Then it goes on the back, unless that
-  // outfit is on the front.
-  spec latest = if move is :choose(choice) and result { some(choice) } else { old @waiting }
-  claim if not @is_at_rest() { @waiting == latest and @paintwork == old @paintwork }
+  // Only its switch starts or stops the parade, and that moves no block.
+  claim (@is_parading() != (old self).is_parading()) == (move is :switch_parade and result)
+  claim (@parade == :barred) == (old @parade == :barred)
+  claim if move is :switch_parade { result == (@parade != :barred) and @blocks == old @blocks }
+
+  // The latest choice waits until the ladder is at rest, unless the parade is switched on first.
+  // Then it goes on the back, unless that outfit is on the front. Failing that, a parade that's due
+  // paints the outfit that follows the one on stage.
+  spec latest = match move {
+    :choose(choice) if result => some(choice)
+    :switch_parade if old @parade == :off => none
+    else => old @waiting
+  }
+
+  claim if not @is_at_rest() {
+    @waiting == latest
+      and (@parade == :due) == is_parade_due(old self, self)
+      and @paintwork == old @paintwork
+  }
+
   claim if @is_at_rest() {
     @paintwork.outfit(@top().goal.other()) == match latest {
       some(choice) if choice != @paintwork.outfit(@top().goal) => choice
+      _ if is_parade_due(old self, self) => @paintwork.outfit(@top().goal).following()
       else => (old @paintwork).outfit(@top().goal.other())
     }
   }
@@ -258,15 +299,28 @@ pub fn Ladder.apply(edit self, move: Move) -> Bool {
     :tuck(ticket, ribbon) => @tucked[ticket] = ribbon
     :pull(ticket) => _ = @tucked.swap_remove(ticket)
     :choose(choice) => @waiting = choice
+    :switch_parade if @is_parading() => @parade = :off
+    :switch_parade => {
+      @parade = :due
+      @waiting = none
+    }
   }
 
-  var counted = if move is :topple(_) | :swing(_, _) | :turn_top_back { 0 } else { 1 }
+  costs_nothing = move is :topple(_) | :swing(_, _) | :turn_top_back | :switch_parade
+  var counted = if costs_nothing { 0 } else { 1 }
   if @blocks[0].shows(@top_face.other()) {
     @top_face = @top_face.other()
     counted += 1
+    if @parade == :ready { @parade = :due }
   }
 
-  // Only at rest is one face hidden on every block.
+  // Only at rest is one face hidden on every block. The parade paints first, so that a choice
+  // covers its outfit.
+  if @parade == :due and are_at_rest(@blocks) {
+    @paintwork.repaint(@blocks[0].goal.other(), @paintwork.outfit(@blocks[0].goal).following())
+    @parade = :ready
+  }
+
   if @waiting is some(choice) and are_at_rest(@blocks) {
     // A choice that's already on the front is dropped, and so no longer counts.
     if @paintwork.outfit(@blocks[0].goal) == choice { counted -= 1 }
@@ -277,6 +331,12 @@ pub fn Ladder.apply(edit self, move: Move) -> Bool {
   // No move may panic, even after more of them than an Int can count.
   @move_count = @move_count.saturating_add(counted)
   true
+}
+
+// Whether a move has switched the parade on, or has ended a tip while it's on, or found it due.
+spec fn is_parade_due(was: Ladder, now: Ladder) -> Bool {
+  now.is_parading()
+    and (not was.is_parading() or now.top_face != was.top_face or was.parade == :due)
 }
 
 fn Ladder.has_ticket_in_last_hinge(self) -> Bool {

@@ -9,6 +9,18 @@ pub table Outfit | title: Str   | ground: Literal {
   mermaid        | "Mermaid"    | "#12708a"
 }
 
+// The outfit that comes after this one in the wardrobe, and so in the costume parade.
+pub fn Outfit.following(self) -> Outfit {
+  claim result == match self {
+    :ringmaster => Outfit.sorceress
+    :sorceress => Outfit.harlequin
+    :harlequin => Outfit.mermaid
+    :mermaid => Outfit.ringmaster
+  }
+
+  Outfit.all[(Int(self) + 1) % Outfit.all.size]
+}
+
 // The two faces always have different outfits.
 pub type Paintwork { first: Outfit, second: Outfit }
   claim @first != @second

@@ -13,9 +13,10 @@ pub fn replay(moves: [Move]) -> Ladder {
     if puzzle.poster().matches(result) and not can_fall(result) { result.move_count >= puzzle.par }
   }
 
-  var ladder = Ladder(opening_length)
+  var ladder = Ladder(opening_length, can_parade: false)
   var turnovers = List.filled(opening_length, 0)
   for done, move in moves {
+    invariant ladder.parade == :barred
     invariant is_history_of(ladder, turnovers) and turnovers.all(count => count <= done)
     invariant least_cost(ladder, turnovers[0]) <= ladder.move_count <= done
 
@@ -34,8 +35,10 @@ pub fn replay(moves: [Move]) -> Ladder {
 }
 
 fn take_move(edit ladder: Ladder, edit turnovers: List<Int>, move: Move, done: Size) {
+  proved require ladder.parade == :barred
   proved require is_history_of(ladder, turnovers) and turnovers.all(count => count <= done)
   proved require least_cost(ladder, turnovers[0]) <= ladder.move_count <= done
+  claim ladder.parade == :barred
   claim is_history_of(ladder, turnovers) and turnovers.all(count => count <= done + 1)
   claim least_cost(ladder, turnovers[0]) <= ladder.move_count <= done + 1
 

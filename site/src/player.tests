@@ -15,6 +15,7 @@ pub type Play =
   | add
   | remove
   | choose(Outfit)
+  | switch_parade
   | tuck(Ticket, Position, Strand)
   | pull(Ticket)
   | find(Ticket)
@@ -32,6 +33,7 @@ pub fn play(edit toy: Toy, step: Play) {
     :add => _ = toy.apply(:add_block)
     :remove => _ = toy.apply(:remove_block)
     :choose(outfit) => _ = toy.apply(:choose(outfit))
+    :switch_parade => _ = toy.apply(:switch_parade)
     :tuck(ticket, hinge, strand) => _ = toy.apply(:tuck(ticket, Ribbon { hinge, strand }))
     :pull(ticket) => _ = toy.apply(:pull(ticket))
     :find(ticket) => toy.find(ticket)

@@ -16,7 +16,11 @@ pub type Theater {
   pub readonly bests: Bests = Bests(),
 }
 
-pub fn Theater.new() -> Theater { Theater { free_play: Toy(opening_length) } }
+pub fn Theater.new() -> Theater {
+  claim result.attempt is none and result.free_play.ladder.parade == :off
+
+  Theater { free_play: Toy(opening_length) }
+}
 
 pub fn Theater.toy(self) -> read Toy {
   if @attempt is some(attempt) { attempt.toy } else { @free_play }

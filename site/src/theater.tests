@@ -11,6 +11,7 @@ fn act_out(edit theater: Theater, step: Play) {
     :add => theater.perform(:make(:add_block))
     :remove => theater.perform(:make(:remove_block))
     :choose(outfit) => theater.perform(:make(:choose(outfit)))
+    :switch_parade => theater.perform(:make(:switch_parade))
     :tuck(ticket, hinge, strand) => theater.perform(:make(:tuck(ticket, Ribbon { hinge, strand })))
     :pull(ticket) => theater.perform(:make(:pull(ticket)))
     :find(ticket) => theater.perform(:find(ticket))
@@ -34,7 +35,7 @@ test "each ladder plays just as a toy would that nothing else had touched" (
   var theater = Theater(), free_toy = Toy(6)
   for (bill, steps) in scenes {
     change_to(edit theater, bill)
-    var puzzle_toy = Toy(6)
+    var puzzle_toy = Toy(6, can_parade: false)
     edit toy = if bill == :free_play { free_toy } else { puzzle_toy }
     expect theater.toy() == toy
     for step in steps {

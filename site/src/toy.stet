@@ -27,7 +27,9 @@ pub type Toy {
   claim 0 <= @tips_waiting <= 4
   claim @grip is none or @tips_waiting == 0
 
-pub fn Toy.new(length: Length) -> Toy { Toy { ladder: Ladder(length) } }
+pub fn Toy.new(length: Length, can_parade: Bool = true) -> Toy {
+  Toy { ladder: Ladder(length, can_parade: can_parade) }
+}
 
 // Whether there's no peg on the ladder, and no hand.
 pub spec fn Toy.is_let_go(self) -> Bool {
@@ -54,10 +56,13 @@ spec fn top_landings(landed: [Int]) -> Int { landed.count(at => at == 0) }
 // How much toppling and turning is left to do, with the tips that are waiting.
 pub spec fn Toy.work(self) -> Int { work_left(@ladder) + @tips_waiting * work_of_a_tip(@ladder) }
 
-// Whether two ladders have the same number of blocks, and the same tickets under the same ribbons.
+// Whether two ladders have the same number of blocks, the same tickets under the same ribbons, and
+// the parade's switch set the same way.
 spec fn have_same_parts(one: Ladder, other: Ladder) -> Bool {
   one.blocks.size == other.blocks.size
     and every ticket: Ticket { one.tucked.get(ticket) == other.tucked.get(ticket) }
+    and one.is_parading() == other.is_parading()
+    and one.allows(:switch_parade) == other.allows(:switch_parade)
 }
 
 spec fn have_same_pegs(one: Ladder, other: Ladder) -> Bool {
@@ -146,7 +151,7 @@ pub fn Toy.advance(edit self, ms: F64) -> List<Int> {
   // A panic here would stop the clock.
   claim never panics
 
-  // Time alone moves no ticket, peg or hand, and adds or removes no block.
+  // Time alone moves no ticket, peg, switch or hand, and adds or removes no block.
   claim have_same_parts(@ladder, old @ladder) and have_same_pegs(@ladder, old @ladder)
   claim @grip == old @grip and @tips_waiting <= old @tips_waiting
 

@@ -192,7 +192,7 @@ test "a Find that's interrupted can be tried again" (
   }
 }
 
-test "a Find goes on through a choice of outfit, or a block that's added or removed" (
+test "a Find goes on through a choice of outfit, the parade, or a block that's added or removed" (
   length: Length,
   place: Position,
   strand: Strand,
@@ -206,8 +206,10 @@ test "a Find goes on through a choice of outfit, or a block that's added or remo
 
   toy.find(:rose)
   for step in meanwhile {
-    if step is :choose(_) | :add | :remove | :tuck(_, _, _) | :pull(:mint) | :let_go | :wait(_) {
-      play(edit toy, step)
+    match step {
+      :choose(_) | :switch_parade | :add | :remove => play(edit toy, step)
+      :tuck(_, _, _) | :pull(:mint) | :let_go | :wait(_) => play(edit toy, step)
+      else => {}
     }
   }
 
