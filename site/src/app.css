@@ -17,7 +17,7 @@
 }
 
 /* On an upright phone the stage stays put, and the controls share the screen with it. The rest
-   of them peep out below, and scroll by themselves. */
+   of them are below, and scroll by themselves. */
 @media (max-width: 860px) and (not ((max-height: 520px) and (min-width: 600px))) {
   .theater {
     grid-template: auto minmax(0, 1fr) clamp(9rem, 32.5%, 17rem) / minmax(0, 1fr);

@@ -24,6 +24,16 @@ test "M turns the sound back on" {
   expect tab.is_checked("Sound")
 }
 
+test "P flips the parade's switch, even while that has the focus, and the help lists it" {
+  tab = take_a_seat()
+  tab.press("p")
+  expect tab.is_checked("Costume parade")
+  tab.press_in("Costume parade", "p")
+  expect not tab.is_checked("Costume parade")
+  tab.click("How is it done?")
+  expect tab.has_text(css("dialog .keys"), "Costume parade")
+}
+
 test "the help opens and closes" {
   tab = take_a_seat()
   tab.click("How is it done?")
@@ -52,5 +62,5 @@ test "no key flips a switch as it repeats" {
     tab.key_up(command.keys)
   }
 
-  expect tab.texts(switches_on) == ["Slow motion", "Sound"]
+  expect tab.texts(switches_on) == ["Costume parade", "Slow motion", "Sound"]
 }

@@ -27,6 +27,11 @@ button:hover:not([aria-disabled="true"]) img { translate: 0 -2px; }
 [aria-pressed="true"] { color: var(--velvet); font-weight: 700; }
 [aria-pressed="true"] img { box-shadow: 0 0 0 2px var(--paper), 0 0 0 4px var(--velvet); }
 
+/* The note comes and goes with every tip of the parade, so it has room kept for it. */
+.parade { display: flex; align-items: center; gap: .6rem; width: 100%; min-height: 1.7rem; }
+.parade label { display: flex; flex: none; align-items: center; gap: .5rem; font-size: .85rem; font-weight: 400; }
+.parade small { flex: 1; margin: 0; font-size: .7rem; line-height: 1.1; text-align: right; }
+
 @media (max-width: 860px), (max-height: 520px) {
   .wardrobe button { justify-items: center; gap: .2rem; padding-top: 3px; line-height: 1; }
   img { width: 2.9rem; aspect-ratio: 1 / .85; }

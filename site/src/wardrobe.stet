@@ -1,10 +1,12 @@
-// Chooses what's painted on the ladder's back, and says when a choice has to wait.
+// Chooses what's painted on the ladder's back, by hand or by the parade, and says when an outfit
+// has to wait.
 import ./outfit { Outfit }
 import ./show
 
 pub view Wardrobe() {
   live on_stage = show.ladder.outfit_on_stage()
   live next = show.ladder.next_outfit()
+  live can_parade = show.ladder.allows(:switch_parade)
 
   <div class="wardrobe">
     for choice in Outfit.all {
@@ -21,9 +23,23 @@ pub view Wardrobe() {
       </button>
     }
   </div>
-  if show.ladder.waiting is some(choice) {
-    <small class="waiting" role="status">
-      "The {choice.title} goes on once the ladder is at rest."
-    </small>
-  }
+  <div class="parade">
+    <label>
+      <input
+        type="checkbox"
+        role="switch"
+        checked={show.ladder.is_parading()}
+        disabled={not @can_parade}
+        on.change={show.attempt(:switch_parade)}
+      />
+      "Costume parade"
+    </label>
+    if show.ladder.outfit_to_paint() is some(choice) {
+      <small class="waiting" role="status">
+        "The {choice.title} goes on once the ladder is at rest."
+      </small>
+    } else if not @can_parade {
+      <small>"For free play only."</small>
+    }
+  </div>
 }

@@ -1,5 +1,8 @@
 import test_tabs { BrowserTab, css, wait }
-import ./audience { headline, paintings, placement, take_a_seat }
+import ./audience {
+  change_scene, headline, open_puzzle, paintings, placement, press_each, take_a_seat, tally,
+  whereabouts,
+}
 
 with test_tabs
 
@@ -195,4 +198,166 @@ test "a finger that slides off an outfit, or scrolls from one, doesn't choose it
   expect has_opening_outfits(tab) and note(tab) == ""
   tab.tap("Harlequin")
   expect outfits(tab) == "ringmaster harlequin"
+}
+
+// Expects the ladder to be at rest in one outfit, with the other marked as next and on the back,
+// which is the side that the mirror shows.
+fn expect_bill(tab: BrowserTab, on_stage: Outfit, next: Outfit) {
+  expect headline(tab) == "Presenting the {on_stage.title}" and tab.is_disabled(on_stage.title)
+  expect next_outfit(tab) == next.title and note(tab) == ""
+  for painted in [on_stage, next] {
+    expect tab.count(css(".mirror [href='/art/{painted.name}.svg']")) == 5
+  }
+}
+
+fn expect_tip(tab: BrowserTab, on_stage: Outfit, next: Outfit) {
+  press_each(tab, ["Tip the top"])
+  expect_bill(tab, on_stage, next)
+}
+
+fn start_the_parade() -> BrowserTab {
+  tab = take_a_seat()
+  expect not tab.is_checked("Costume parade")
+  tab.click("Costume parade")
+  expect tab.is_checked("Costume parade")
+  tab
+}
+
+test "the parade brings on the whole wardrobe, and goes round again (parade case 1)" {
+  set_time_limit(120s)
+  tab = start_the_parade()
+  expect_bill(tab, :ringmaster, :sorceress)
+  expect_tip(tab, :sorceress, :harlequin)
+  expect_tip(tab, :harlequin, :mermaid)
+  expect_tip(tab, :mermaid, :ringmaster)
+  expect_tip(tab, :ringmaster, :sorceress)
+  expect_tip(tab, :sorceress, :harlequin)
+}
+
+test "switching on changes the next outfit without waiting for a tip (parade case 2)" {
+  tab = take_a_seat()
+  expect_tip(tab, :sorceress, :ringmaster)
+  tab.press("p")
+  expect_bill(tab, :sorceress, :harlequin)
+}
+
+test "a choice takes the parade's place, and the parade goes on from it (parade case 3)" {
+  tab = start_the_parade()
+  tab.click("Mermaid")
+  wait(5s)
+  expect_bill(tab, :ringmaster, :mermaid)
+  expect_tip(tab, :mermaid, :ringmaster)
+  expect_tip(tab, :ringmaster, :sorceress)
+  expect_tip(tab, :sorceress, :harlequin)
+}
+
+test "switching off leaves both sides as they are (parade case 4)" {
+  set_time_limit(120s)
+  tab = start_the_parade()
+  press_each(tab, ["Tip the top", "Tip the top", "Costume parade"])
+  expect_bill(tab, :harlequin, :mermaid)
+  expect_tip(tab, :mermaid, :harlequin)
+  expect_tip(tab, :harlequin, :mermaid)
+  expect_tip(tab, :mermaid, :harlequin)
+}
+
+fn drag_the_top(tab: BrowserTab, pixels: F64) {
+  tab.point_at(css(".spotlight .block-1"), 50, 30)
+  tab.pointer_down()
+  tab.point_at(css(".spotlight .block-1"), 50, 30.0 + pixels)
+  wait(500ms)
+  expect headline(tab) == "Quick change!"
+  tab.pointer_up()
+  wait(3s)
+}
+
+test "a drag moves the parade on only if it goes over (parade case 5)" {
+  set_time_limit(120s)
+  tab = start_the_parade()
+  tab.click("Mermaid")
+  drag_the_top(tab, 50.0)
+  expect_bill(tab, :ringmaster, :mermaid)
+  drag_the_top(tab, 150.0)
+  expect_bill(tab, :mermaid, :ringmaster)
+  drag_the_top(tab, 150.0)  // Without the parade, the Mermaid would be next now.
+  expect_bill(tab, :ringmaster, :sorceress)
+}
+
+test "Find's tip moves the parade on (parade case 6)" {
+  tab = start_the_parade()
+  press_each(tab, ["Tuck the gold ticket", "Block 1, left ribbon"])
+  expect_tip(tab, :sorceress, :harlequin)
+  expect whereabouts(tab)[0] == "Back of block 2, left ribbon"
+  tab.click("Find the gold ticket")
+  wait(3s)
+  expect_bill(tab, :harlequin, :mermaid)
+  expect whereabouts(tab)[0] == "Front of block 1, left ribbon"
+}
+
+test "a reload switches the parade off (parade case 7)" {
+  tab = start_the_parade()
+  expect_tip(tab, :sorceress, :harlequin)
+  tab.reload()
+  expect not tab.is_checked("Costume parade")
+  expect_tip(tab, :sorceress, :ringmaster)
+  expect_tip(tab, :ringmaster, :sorceress)
+}
+
+test "the parade's next outfit waits behind a peg, as a choice does" {
+  tab = start_the_parade()
+  hold_a_wave(tab, 3)
+  expect has_opening_outfits(tab) and next_outfit(tab) == "Harlequin"
+  expect note(tab) == "The Harlequin goes on once the ladder is at rest."
+  tab.click("Pinch block 3")
+  wait(2s)
+  expect_bill(tab, :sorceress, :harlequin)
+}
+
+test "three waves at once take the parade one outfit on" {
+  tab = start_the_parade()
+  tab.click("Three waves")
+  wait(4s)
+  expect_bill(tab, :sorceress, :harlequin)
+}
+
+test "a puzzle has no parade, and free play's carries on afterward" {
+  set_time_limit(120s)
+  tab = start_the_parade()
+  hold_a_wave(tab, 3)
+  open_puzzle(tab, "The Concertina")
+  expect tab.is_disabled("Costume parade") and tab.is_visible("For free play only.")
+  tab.press("p")
+  expect not tab.is_checked("Costume parade") and tally(tab) == "Moves 0 Par 9"
+  expect_tip(tab, :sorceress, :ringmaster)
+  change_scene(tab, "Free play")
+  expect tab.is_checked("Costume parade") and next_outfit(tab) == "Harlequin"
+  tab.click("Pinch block 3")
+  wait(2s)
+  expect_bill(tab, :sorceress, :harlequin)
+}
+
+test "the parade's switch stays put if it's pressed behind the closed curtain" {
+  set_time_limit(120s)
+  tab = take_a_seat()
+  open_puzzle(tab, "Half and Half")
+  tab.click("Free play")
+  wait(600ms)
+  tab.click("Costume parade")
+  wait(1s)
+  expect not tab.is_checked("Costume parade")
+  expect_tip(tab, :sorceress, :ringmaster)
+}
+
+test "the parade's switch is in sight, and its note pushes no control about" {
+  set_time_limit(120s)
+  (width, height) = each((390, 800), (844, 390), (1280, 800))
+  tab = start_the_parade()
+  tab.resize(width, height)
+  wait(500ms)
+  switches = css("[role=switch]")
+  at_rest = tab.bounding_boxes(switches)
+  expect at_rest[0].y + at_rest[0].height <= F64(height)
+  tab.press("t")
+  wait(500ms)
+  expect note(tab) != "" and tab.bounding_boxes(switches) == at_rest
 }
