@@ -67,3 +67,16 @@ pub proof fn a_ribbon_crosses_with_its_hinge(one: Ladder, other: Ladder, ribbon:
   claim (one.block_under(ribbon) == other.block_under(ribbon))
     == (one.hinge(ribbon.hinge).edge() == other.hinge(ribbon.hinge).edge())
 }
+
+// The wardrobe's mark can be trusted: at rest the next outfit is on the back, and until then the
+// parade marks the one that follows the outfit on stage, unless a choice is waiting.
+pub proof fn the_next_outfit_is_marked(ladder: Ladder) {
+  claim if ladder.is_at_rest() {
+    ladder.next_outfit() == ladder.paintwork.outfit(ladder.top().goal.other())
+  }
+
+  claim if ladder.waiting is some(choice) { ladder.next_outfit() == choice }
+  claim if ladder.parade == :due and ladder.waiting is none {
+    ladder.next_outfit() == ladder.outfit_on_stage().following()
+  }
+}
