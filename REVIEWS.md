@@ -43,3 +43,38 @@ I ran the release build in headless Chromium, with its mouse, key and touch even
 - The parade with a drag held right over and brought back, a double click on its switch, and a second finger. P with Caps Lock, with the slider focused, and in and after the help.
 - On a phone, a tap on every lit ribbon and its ticket, on both faces of six and twelve blocks. The slider under a second finger, a long press, and two buttons let go at once. With a mouse, a drag that ends on a button or with a right click.
 - Best scores in two tabs, in both orders and after a reload. Eight odd saved scores, and storage that's full or forbidden.
+
+## 2027-01-08, second review, at 4bcd78b
+
+The code is the same as above, so those four bugs are still open. I ran the release build in headless Chromium, and looked where the first review didn't. The touches were emulated. I used no real phone, other browser or screen reader, and didn't listen to the sound.
+
+### Bugs, worst first
+
+**5. On a phone, a tap on the middle of a block pulls out the ticket at its side.**
+
+- **Input:** on a touch screen at 844 by 390, open the page and tuck gold under block 1's left or right ribbon. The caption says, "Keep your eye on the gold ticket, and tip the top." Tap the exact center of the top block, which is clear of the ticket.
+- **Right:** the top tips and the ticket vanishes, as with a mouse click there. README.md says that a click or a drag tips the top block, and that a click pinches any other.
+- **Seen:** nothing tips, and gold is back "In your pocket". A drag from the same spot does nothing at all. On a lower block, the tap pulls the ticket and puts no peg on.
+- **In a puzzle** the pull counts a move, so par is lost. Playing The Grand Finale's par solution by tapping the centers of the blocks left gold and mint in the pocket, and the puzzle unsolved at 13. The same play with a mouse at 1280 by 800 solved it.
+- **Upright,** at 390 by 800, a touch 2 pixels wide does it in a puzzle with nine or twelve blocks. One 24 pixels wide does it with six, and in free play too if the ticket is under the right ribbon.
+
+**6. The page stores more than the best scores and the sound setting.** This one is slight.
+
+- **Input:** open the page with empty storage, press M, reload, and list `localStorage`.
+- **Right:** only `sound` is there. The puzzles' ticket (a6d81fb) says of the scores, "The page may store these and the sound setting, and nothing else", and README.md says that a reload keeps only those.
+- **Seen:** there's also a key that begins `stet:newest build`, which holds a timestamp and the address of the page's script. It doesn't appear on merely opening the page, or on saving a score. I saw no effect on play.
+
+### For the owner to decide
+
+- **Choosing the outfit that's already next costs a move.** Open a puzzle and click the Sorceress. Nothing changes but the count, which is 1, so par is already out of reach. README.md's rule does count every choice.
+- **Putting a ticket away drops the keyboard's place.** Press Enter on gold's "Tuck", and then Escape. Nothing has the focus, and Tab goes to "Three waves", past all the controls.
+
+### Tried, with no bug found
+
+- All twelve puzzles in par, by Tab and Enter alone, and by mouse clicks on the ladder itself, going on by "Next puzzle". The first eleven by taps at 844 by 390. Show me for all twelve, with each caption read against its move.
+- 1,250 random presses in a puzzle, at random moments, with the count checked after each against a tally kept outside the page. The free-play ladder, left with a held wave and a waiting choice, came back unchanged.
+- About 400 random ladders with pegs, some put on in midair. No block left the stage, the mirror or the side view, and each ticket was drawn on the block and ribbon that its words gave. A block caught in midair can cover a ribbon that's still in reach, which the owner has settled.
+- Find with eleven waves piled on twelve blocks, which took 6.9 seconds of the page's time.
+- Leaving the page and coming Back, with and without the browser's page cache, and with a score and the sound changed meanwhile in another tab. The sound switch with full storage.
+- Keys behind both dialogs and with modifiers, a held Enter, and double clicks on "Puzzles", each puzzle and "Free play". The parade's switch while the curtain closes, a dialog opened during a drag, and a pen.
+- The caption and its buttons at 32 sizes from 320 by 568 to 2560 by 1300, in free play, once solved and after Show me. A look at dark mode with reduced motion, and at forced colors.
