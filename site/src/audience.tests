@@ -1,5 +1,5 @@
 // What someone in the audience can see, read back from the page for the page tests.
-import test_tabs { BrowserTab, css, open_blank_tab, wait }
+import test_tabs { BoundingBox, BrowserTab, css, open_blank_tab, wait }
 
 // Sound needs Chromium, and tests there pay for every frame. So the page is muted, and gets fewer
 // frames than usual.
@@ -10,6 +10,39 @@ pub fn take_a_seat(has_touch_screen: Bool = false) -> BrowserTab {
   tab.set_frame_rate(25)
   tab.store(:local, "sound", "false")
   tab
+}
+
+// Returns the window's box.
+pub fn hold_phone(tab: BrowserTab, width: Int, height: Int) -> BoundingBox {
+  tab.resize(width, height)
+  wait(500ms)
+  BoundingBox { x: 0.0, y: 0.0, width: F64(width), height: F64(height) }
+}
+
+// In pixels from the window's top left corner.
+pub data Spot { x: F64, y: F64 }
+
+pub fn center_of(tab: BrowserTab, target: Str) -> Spot {
+  box = tab.bounding_box(target)
+  Spot { x: box.x + box.width / 2.0, y: box.y + box.height / 2.0 }
+}
+
+// Puts a finger on a spot, whatever is there.
+pub fn touch(tab: BrowserTab, spot: Spot, finger: Int = 1) {
+  page = tab.bounding_box(css("main"))
+  tab.finger_down(css("main"), spot.x - page.x, spot.y - page.y, finger: finger)
+}
+
+pub fn tap_at(tab: BrowserTab, spot: Spot, finger: Int = 1) {
+  touch(tab, spot, finger: finger)
+  tab.finger_up(finger: finger)
+}
+
+pub fn click_at(tab: BrowserTab, spot: Spot) {
+  page = tab.bounding_box(css("main"))
+  tab.point_at(css("main"), spot.x - page.x, spot.y - page.y)
+  tab.pointer_down()
+  tab.pointer_up()
 }
 
 pub fn headline(tab: BrowserTab) -> Text { tab.texts(css(".headline")).join("") }
@@ -35,6 +68,9 @@ fn painting(tab: BrowserTab, number: Int) -> Text {
 }
 
 pub fn whereabouts(tab: BrowserTab) -> List<Text> { tab.texts(css(".whereabouts")) }
+
+// The numbers of the pinched blocks.
+pub fn pegs(tab: BrowserTab) -> Text { tab.texts(css(".pegs [aria-pressed=true]")).join(" ") }
 
 // Presses a button that changes the ladder, and waits for the curtain to open.
 pub fn change_scene(tab: BrowserTab, button: Str) {

@@ -1,5 +1,5 @@
 import test_tabs { BoundingBox, BrowserTab, css, wait }
-import ./audience { headline, open_puzzle, press_each, take_a_seat, tally }
+import ./audience { headline, hold_phone, open_puzzle, press_each, take_a_seat, tally }
 import ./puzzle { Puzzle }
 
 with test_tabs
@@ -9,12 +9,6 @@ fn holds(outer: BoundingBox, inner: BoundingBox) -> Bool {
     and outer.y - 0.5 <= inner.y
     and inner.x + inner.width <= outer.x + outer.width + 0.5
     and inner.y + inner.height <= outer.y + outer.height + 0.5
-}
-
-fn hold_phone(tab: BrowserTab, width: Int, height: Int) -> BoundingBox {
-  tab.resize(width, height)
-  wait(500ms)
-  BoundingBox { x: 0.0, y: 0.0, width: F64(width), height: F64(height) }
 }
 
 // Expects the whole ladder, and any poster, to be on the screen with nothing over them.
