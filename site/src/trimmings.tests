@@ -1,7 +1,7 @@
-import test_tabs { BrowserTab, css, wait }
+import test_tabs { BoundingBox, BrowserTab, css, wait }
 import ./audience {
-  center_of, click_at, headline, hold_phone, open_puzzle, pegs, press_each, take_a_seat, tally,
-  tap_at, touch, whereabouts,
+  Spot, center_of, click_at, headline, hold_phone, open_puzzle, pegs, press_each, take_a_seat,
+  tally, tap_at, touch, whereabouts,
 }
 
 with test_tabs
@@ -63,7 +63,7 @@ test "a click on a pinched block's lit ribbon tucks, and one on its peg frees it
   set_time_limit(120s)
   tab = take_a_seat()
   press_each(tab, ["Pinch block 3", "Tip the top"])
-  wait(8s)  // The sway has to die down too.
+  wait(3s)  // The sway has to die down too.
   press_each(tab, ["Tuck the gold ticket"])
   click_at(tab, center_of(tab, "Block 3, right ribbon"))
   wait(600ms)
@@ -71,4 +71,116 @@ test "a click on a pinched block's lit ribbon tucks, and one on its peg frees it
   expect pegs(tab) == "3" and headline(tab) == "Holding 1 wave"
   click_at(tab, center_of(tab, css(".spotlight .first .peg")))
   expect pegs(tab) == ""
+}
+
+// What a press leaves behind it.
+data Outcome { pegs: Text, gold: Text, mint: Text }
+
+fn outcome(tab: BrowserTab) -> Outcome {
+  tickets = whereabouts(tab)
+  Outcome { pegs: pegs(tab), gold: tickets[0], mint: tickets[2] }
+}
+
+// A place on the screen, and what a press there should leave.
+data Zone { box: BoundingBox, outcome: Outcome }
+
+// How far a spot is inside a box. It's negative outside.
+fn depth_in(box: BoundingBox, spot: Spot) -> F64 {
+  across = min(spot.x - box.x, box.x + box.width - spot.x)
+  min(across, min(spot.y - box.y, box.y + box.height - spot.y))
+}
+
+// Block 3 gets a peg and the gold ticket, whatever the last press did.
+fn dress_block_three(tab: BrowserTab, is_mint_in_hand: Bool) {
+  now = outcome(tab)
+  if now.mint.starts_with("Front") { tab.click("Pull out the mint ticket") }
+  if not now.pegs.contains("3") { tab.click("Pinch block 3") }
+  if now.pegs.contains("4") { tab.click("Pinch block 4") }
+  if now.gold == "In your pocket" {
+    tab.click("Tuck the gold ticket")
+    tab.press_in("Block 3, left ribbon", "enter")
+  }
+
+  if is_mint_in_hand and outcome(tab).mint != "In your hand" { tab.click("Tuck the mint ticket") }
+  wait(600ms)  // Any sooner, and the next press could be half of a double one.
+}
+
+// What's drawn or lit on blocks 3 and 4, from the front to the back. The ladder has to be square to
+// the audience, so that each part fills its box.
+fn zones(tab: BrowserTab, is_phone: Bool) -> List<Zone> {
+  was = outcome(tab)
+  third = tab.bounding_box(css(".spotlight .block-3 .first"))
+  fourth = tab.bounding_box(css(".spotlight .block-4 .first"))
+  var found: List<Zone> = [
+    Zone {
+      box: tab.bounding_box(css(".spotlight .first .peg")),
+      outcome: Outcome { ..was, pegs: "" },
+    },
+    Zone {
+      box: tab.bounding_box(css(".spotlight .tucked")),
+      outcome: Outcome { ..was, gold: "In your pocket" },
+    },
+  ]
+
+  if was.mint == "In your hand" {
+    right_half = BoundingBox { ..third, x: third.x + third.width / 2.0, width: third.width / 2.0 }
+    for (ribbon, share) in [("3, right ribbon", right_half), ("4, middle ribbon", fourth)] {
+      box = if is_phone { share } else { tab.bounding_box("Block {ribbon}") }
+      found.push(Zone { box, outcome: Outcome { ..was, mint: "Front of block {ribbon}" } })
+    }
+  }
+
+  found.push(Zone { box: third, outcome: Outcome { ..was, pegs: "" } })
+  found.push(Zone { box: fourth, outcome: Outcome { ..was, pegs: "3 4" } })
+  found
+}
+
+// These are just inside and just outside both sides of every zone, and not on any zone's edge.
+fn telling_spots(all: [Zone]) -> List<Spot> {
+  var spots = List<Spot>()
+  for zone in all {
+    for side in [zone.box.x, zone.box.x + zone.box.width] {
+      for x in [side - 3.0, side + 3.0] {
+        spot = Spot { x: x.round(), y: (zone.box.y + zone.box.height / 2.0).round() }
+        is_clear = all.all(other => depth_in(other.box, spot).abs() > 1.5)
+        if is_clear and not spots.has(spot) { spots.push(spot) }
+      }
+    }
+  }
+
+  spots
+}
+
+test "a press anywhere does what's drawn or lit under its center, and nothing beside the ladder" {
+  set_time_limit(240s)
+  (is_phone, is_mint_in_hand) = (each(true, false), each(false, true))
+  tab = take_a_seat(has_touch_screen: is_phone)
+  if is_phone { _ = hold_phone(tab, 844, 390) }
+  tab.type("Turn", "0")
+  dress_block_three(tab, is_mint_in_hand)
+  (dressed, all) = (outcome(tab), zones(tab, is_phone))
+  spots = telling_spots(all)
+  expect spots.size >= 12
+  for spot in spots {
+    if is_phone { tap_at(tab, spot) } else { click_at(tab, spot) }
+    pressed = all.first_where(zone => depth_in(zone.box, spot) > 0.0)
+    expect outcome(tab) == (pressed?.outcome else dressed)
+    dress_block_three(tab, is_mint_in_hand)
+  }
+}
+
+// The peg has depth, so on a ladder that's turned, its box reaches across the ribbon.
+test "nothing unseen lies across a pinched block's lit ribbon" {
+  set_time_limit(120s)
+  tab = take_a_seat()
+  press_each(tab, ["Pinch block 3", "Pinch block 5"])
+  for ribbon in ["3, right ribbon", "5, right ribbon"] {
+    for lower in -3..=3 {
+      press_each(tab, ["Tuck the mint ticket"])
+      middle = center_of(tab, "Block {ribbon}")
+      click_at(tab, Spot { ..middle, y: middle.y + F64(lower) })
+      expect pegs(tab) == "3 5" and outcome(tab).mint == "Front of block {ribbon}"
+      press_each(tab, ["Pull out the mint ticket"])
+    }
+  }
 }
