@@ -12,13 +12,11 @@ claim never uses Storage.set except [clatter.toggle, scorebook.reconcile]
 view Page() {
   <main
     class="theater light"
+    on.mount={fingers.listen()}
     // A mouse may start sound as it's pressed, but a finger only as it lifts.
     on.pointerdown={if not event.touch { clatter.wake() }}
-    on.pointerup={
-      clatter.wake()
-      fingers.lift(event)
-    }
-    on.touchstart={fingers.land(event.handle)}
+    on.pointerup={clatter.wake()}
+    on.touchstart={fingers.count(event.handle)}
     on.keydown={keys.press(event)}
   >
     <Masthead/>

@@ -1,4 +1,5 @@
 // What a mouse or a finger does to the blocks.
+import browser
 import ./block { Turn, half_turn }
 import ./show
 
@@ -13,12 +14,17 @@ data Press { pointer: Int, y: F64, caught_at: Turn? = none }
 var held: Press? = none
 
 // A pinch takes hold as the pointer goes down, so that it can catch a block in midair.
-pub fn press(at: Int, event: PointerEvent) {
+pub fn press(pressed: Element, event: browser.PointerEvent) {
   if event.button != 0 { return }
-  if at > 0 {
-    show.toggle_pinch(at)
-  } else if @held is none {
-    @held = Press { pointer: event.id, y: event.client_y }
+  for at, block in document.query_selector_all(".spotlight .block") {
+    if not block.contains(pressed) { continue }
+    if at > 0 {
+      show.toggle_pinch(at)
+    } else if @held is none {
+      // With this, a drag goes on after the pointer has left the block.
+      block.set_pointer_capture(event.pointer_id)
+      @held = Press { pointer: event.pointer_id, y: event.client_y }
+    }
   }
 }
 

@@ -31,8 +31,6 @@ view Slab(at: Int, pose: Pose, is_in_reach: Bool) {
   <div
     class="block block-{at + 1}"
     style.transform="translate3d(0, {y}em, {z}em) rotateX({0.0 - pose.tilt}deg)"
-    on.pointerdown={hand.press(at, event)}
-    // With a handler here, a drag goes on after the pointer has left the block.
     on.pointermove={hand.move(event)}
     on.pointerup={hand.lift(event)}
     on.pointercancel={hand.cancel(event)}

@@ -66,10 +66,16 @@
   transform: rotateX(90deg);
 }
 
+/* Only what's painted takes a press, and not the box around it. */
+.peg, .jaws { pointer-events: none; }
+:is(.peg, .jaws) > * { pointer-events: auto; }
+
 /* The blocks are small on a phone, and a near miss would pinch one. So a ribbon takes a press
-   anywhere on its share of the face. */
+   anywhere on its share of the face, which is half for an outer one and all for the middle one. */
 @media (max-width: 860px), (max-height: 520px) {
   .strap .vacancy { border-width: 2px; box-shadow: 0 0 0 1px var(--ink), 0 0 5px 2px #ffd75e; }
-  .vacancy::after { content: ""; position: absolute; inset: -.12em -.18em; }
-  .middle .vacancy::after { inset-inline: -.58em; }
+  .vacancy::after { content: ""; position: absolute; inset-block: -.1em; margin: -2px; }
+  .left .vacancy::after { inset-inline: -.03em -.29em; }
+  .middle .vacancy::after { inset-inline: -.56em; }
+  .right .vacancy::after { inset-inline: -.29em -.03em; }
 }

@@ -3,7 +3,6 @@ import ./ribbon { Ribbon }
 import ./show
 import ./ticket_booth { Stub }
 
-// These buttons keep their presses from the block, which would take one for a pinch or a tip.
 pub view Strap(ribbon: Ribbon, is_in_reach: Bool) {
   <div class="strap {ribbon.strand.name}">
     if show.ladder.ticket_under(ribbon) is some(ticket) {
@@ -12,7 +11,6 @@ pub view Strap(ribbon: Ribbon, is_in_reach: Bool) {
         aria-label="Take the {ticket.name} ticket"
         disabled={not is_in_reach or not show.ladder.allows(:pull(ticket))}
         tabindex="-1"
-        on.pointerdown={event.stop_propagation()}
         on.click={show.attempt(:pull(ticket))}
       >
         <Stub ticket={ticket}/>
@@ -24,7 +22,6 @@ pub view Strap(ribbon: Ribbon, is_in_reach: Bool) {
       <button
         class="plain vacancy"
         aria-label="Block {show.ladder.block_under(ribbon) + 1}, {ribbon.strand.name} ribbon"
-        on.pointerdown={event.stop_propagation()}
         on.click={ticket_booth.tuck(ticket, ribbon)}
       ></button>
     }
