@@ -1,5 +1,8 @@
 import test_tabs { BoundingBox, BrowserTab, becomes_true, css, wait }
-import ./audience { headline, take_a_seat }
+import ./audience {
+  center_of, headline, hold_phone, paintings, pegs, press_each, take_a_seat, tap_at, touch,
+  whereabouts,
+}
 
 with test_tabs
 
@@ -79,4 +82,35 @@ test "two fingers that zoom the page press neither of the buttons under them" {
   tab.finger_up(finger: 2)
   tab.finger_up()
   expect tab.screen() == opening
+}
+
+fn upright_phone() -> BrowserTab {
+  tab = take_a_seat(has_touch_screen: true)
+  _ = hold_phone(tab, 390, 800)
+  tab
+}
+
+test "a tap on a button still counts if another finger takes a peg off meanwhile (taps case 6)" {
+  set_time_limit(120s)
+  tab = upright_phone()
+  press_each(tab, ["Pinch block 4"])
+  touch(tab, center_of(tab, "Tip the top"))
+  tap_at(tab, center_of(tab, css(".spotlight .first .peg")), finger: 2)
+  tab.finger_up()
+  wait(3s)
+  expect pegs(tab) == "" and paintings(tab).join(" ") == "sorceress ".repeat(5) + "props-second"
+}
+
+test "a double tap on a lit ribbon leaves the ticket tucked, with a finger resting (taps case 6)" {
+  set_time_limit(120s)
+  tab = upright_phone()
+  press_each(tab, ["Tuck the gold ticket"])
+  ribbon = center_of(tab, "Block 1, left ribbon")
+  touch(tab, center_of(tab, css("h1")), finger: 2)
+  tap_at(tab, ribbon)
+  wait(100ms)
+  tap_at(tab, ribbon)
+  wait(3s)
+  expect whereabouts(tab)[0] == "Front of block 1, left ribbon"
+  expect headline(tab) == "Presenting the Ringmaster"
 }
