@@ -1,7 +1,7 @@
 import test_tabs { BoundingBox, BrowserTab, becomes_true, css, wait }
 import ./audience {
-  center_of, headline, hold_phone, paintings, pegs, press_each, take_a_seat, tap_at, touch,
-  whereabouts,
+  Spot, center_of, headline, open_puzzle, hold_phone, paintings, pegs, press_each, take_a_seat,
+  tap_at, touch, whereabouts,
 }
 
 with test_tabs
@@ -113,4 +113,106 @@ test "a double tap on a lit ribbon leaves the ticket tucked, with a finger resti
   wait(3s)
   expect whereabouts(tab)[0] == "Front of block 1, left ribbon"
   expect headline(tab) == "Presenting the Ringmaster"
+}
+
+// Everything on the ladder that takes a press, and some buttons. `down` is how far down its box the
+// finger lands.
+table Aim       | target: Str                  | down: F64 {
+  top_block     | ".spotlight .block-1"        | 0.5
+  lower_block   | ".spotlight .block-2"        | 0.5
+  peg           | ".spotlight .first .peg"     | 0.5
+  ticket        | ".spotlight .tucked"         | 0.5
+  lit_ribbon    | ".block-3 .right .vacancy"   | 0.5
+  end_of_ribbon | ".block-3 .right .vacancy"   | -0.05
+  tip_button    | "#tip"                       | 0.5
+  add_button    | "[aria-label='Add a block']" | 0.5
+  puzzle_button | ".box-office button"         | 0.5
+}
+
+fn Aim.spot(self, tab: BrowserTab) -> Spot {
+  box = tab.bounding_box(css(@target))
+  Spot { x: box.x + box.width / 2.0, y: box.y + box.height * @down }
+}
+
+// Mint is picked up only if it's needed, since lit ribbons would cover the blocks.
+fn ladder_with_everything(first: Aim, second: Aim) -> BrowserTab {
+  tab = upright_phone()
+  press_each(tab, ["Pinch block 6", "Tuck the gold ticket", "Block 3, left ribbon"])
+  if [first, second].any(aim => aim is :lit_ribbon | :end_of_ribbon) {
+    press_each(tab, ["Tuck the mint ticket"])
+  }
+
+  tab
+}
+
+fn last_screen(tab: BrowserTab) -> Text {
+  wait(3s)
+  screen = tab.screen()
+  tab.close()
+  screen
+}
+
+test "two taps that overlap do what they would one after the other" {
+  set_time_limit(120s)
+  (held, quick) = each(
+    (Aim.tip_button, Aim.peg),
+    (Aim.tip_button, Aim.ticket),
+    (Aim.add_button, Aim.end_of_ribbon),
+    (Aim.lit_ribbon, Aim.peg),
+    (Aim.ticket, Aim.lower_block),
+    (Aim.top_block, Aim.top_block),
+  )
+
+  apart = ladder_with_everything(held, quick)
+  (held_spot, quick_spot) = (held.spot(apart), quick.spot(apart))
+  tap_at(apart, quick_spot)
+  wait(600ms)
+  tap_at(apart, held_spot)
+  expected = last_screen(apart)
+
+  tab = ladder_with_everything(held, quick)
+  touch(tab, held_spot)
+  tap_at(tab, quick_spot, finger: 2)
+  wait(600ms)
+  tab.finger_up()
+  expect last_screen(tab) == expected
+}
+
+test "a tap still counts if another finger's move shifts the button from under it" {
+  set_time_limit(120s)
+  tab = upright_phone()
+  open_puzzle(tab, "Half and Half")
+  press_each(tab, ["Add a block", "Pinch block 4", "Tip the top"])
+  tab.finger_down("Tip the top", 15, 20)
+  tap_at(tab, center_of(tab, "Remove a block"), finger: 2)
+  expect headline(tab) == "Solved in 4"
+  tab.finger_up()
+  wait(1s)
+  expect paintings(tab)[0] == "ringmaster"
+}
+
+// Each case has what should be so afterward: the pegs, where gold and mint are, and the length.
+test "a double tap does the same with a finger resting as it does alone" {
+  set_time_limit(120s)
+  (gold, mint) = ("Front of block 3, left ribbon", "Front of block 3, right ribbon")
+  pocket = "In your pocket"
+  (aim, expected) = each(
+    (Aim.lit_ribbon, "6; {gold}; {mint}; 6 blocks"),
+    (Aim.end_of_ribbon, "6; {gold}; {mint}; 6 blocks"),
+    (Aim.ticket, "3 6; {pocket}; {pocket}; 6 blocks"),
+    (Aim.lower_block, "6; {gold}; {pocket}; 6 blocks"),
+    (Aim.add_button, "6; {gold}; {pocket}; 8 blocks"),
+    (Aim.puzzle_button, "6; {gold}; {pocket}; 6 blocks"),
+  )
+
+  tab = ladder_with_everything(aim, aim)
+  spot = aim.spot(tab)
+  if each(false, true) { touch(tab, center_of(tab, css("h1")), finger: 2) }
+  tap_at(tab, spot)
+  wait(100ms)
+  tap_at(tab, spot)
+  wait(1s)
+  (tickets, length) = (whereabouts(tab), tab.texts(css(".length"))[0])
+  expect "{pegs(tab)}; {tickets[0]}; {tickets[2]}; {length}" == expected
+  expect (tab.count(css("dialog")) == 1) == (aim == :puzzle_button)
 }
