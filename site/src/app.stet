@@ -16,7 +16,6 @@ view Page() {
     // A mouse may start sound as it's pressed, but a finger only as it lifts.
     on.pointerdown={if not event.touch { clatter.wake() }}
     on.pointerup={clatter.wake()}
-    on.touchstart={fingers.count(event.handle)}
     on.keydown={keys.press(event)}
   >
     <Masthead/>

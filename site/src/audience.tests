@@ -29,8 +29,9 @@ pub fn center_of(tab: BrowserTab, target: Str) -> Spot {
 
 // Puts a finger on a spot, whatever is there.
 pub fn touch(tab: BrowserTab, spot: Spot, finger: Int = 1) {
-  page = tab.bounding_box(css("main"))
-  tab.finger_down(css("main"), spot.x - page.x, spot.y - page.y, finger: finger)
+  sheet = css(if tab.count(css("dialog")) > 0 { "dialog" } else { "main" })
+  corner = tab.bounding_box(sheet)
+  tab.finger_down(sheet, spot.x - corner.x, spot.y - corner.y, finger: finger)
 }
 
 pub fn tap_at(tab: BrowserTab, spot: Spot, finger: Int = 1) {

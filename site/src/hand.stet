@@ -11,7 +11,8 @@ const pixels_for_half_turn = 150.0
 // is where it stood then.
 data Press { pointer: Int, y: F64, caught_at: Turn? = none }
 
-var held: Press? = none
+// Several fingers can be tapping it at once, but a drag has it to itself.
+var presses = List<Press>()
 
 // A pinch takes hold as the pointer goes down, so that it can catch a block in midair.
 pub fn press(pressed: Element, event: browser.PointerEvent) {
@@ -20,10 +21,10 @@ pub fn press(pressed: Element, event: browser.PointerEvent) {
     if not block.contains(pressed) { continue }
     if at > 0 {
       show.toggle_pinch(at)
-    } else if @held is none {
+    } else if @presses.all(other => other.caught_at is none) {
       // With this, a drag goes on after the pointer has left the block.
       block.set_pointer_capture(event.pointer_id)
-      @held = Press { pointer: event.pointer_id, y: event.client_y }
+      @presses.push(Press { pointer: event.pointer_id, y: event.client_y })
     }
   }
 }
@@ -34,7 +35,7 @@ pub fn move(event: PointerEvent) {
   pixels = (event.client_y - current.y).abs()
   if pixels < shortest_drag and current.caught_at is none { return }
   from = current.caught_at else show.ladder.top().turn
-  @held = Press { ..current, caught_at: from }
+  @presses = [Press { ..current, caught_at: from }]
   direction = if from * 2 < half_turn { 1.0 } else { -1.0 }
   angle = F64(from) + direction * pixels * F64(half_turn) / pixels_for_half_turn
   show.hold_top(angle.to_int_clamped(0, half_turn))
@@ -42,12 +43,13 @@ pub fn move(event: PointerEvent) {
 
 pub fn lift(event: PointerEvent) {
   current = press_by(event) else return
-  open_hand()
+  cancel(event)
   if current.caught_at is none { show.tip() }
 }
 
 pub fn cancel(event: PointerEvent) {
-  if press_by(event) is not none { open_hand() }
+  @presses.retain(other => other.pointer != event.id)
+  if @presses.is_empty() { show.let_go() }
 }
 
 // A button that's let go in another window is never reported.
@@ -59,11 +61,11 @@ task let_go_on_leaving {
 }
 
 fn press_by(event: PointerEvent) -> Press? {
-  if @held?.pointer == event.id { @held } else { none }
+  @presses.first_where(current => current.pointer == event.id)
 }
 
 // Ends any press on the top block. Its pointer does nothing more until it presses again.
 pub fn open_hand() {
-  @held = none
+  @presses = []
   show.let_go()
 }
