@@ -24,6 +24,17 @@ fn expect_stage_in_sight(tab: BrowserTab, screen: BoundingBox) {
   expect posters.all(box => holds(scene, box))
 }
 
+fn press_in_sight(tab: BrowserTab, screen: BoundingBox, controls: List<Text>) {
+  for control in controls {
+    tab.focus(control)  // This scrolls to it, if it's out of sight.
+    box = tab.bounding_box(control)
+    expect holds(screen, box) and box.width > 6.0
+    expect_stage_in_sight(tab, screen)
+    tab.tap(control)
+    wait(600ms)
+  }
+}
+
 test "on a phone, every move can be made with the whole ladder and the poster in sight" {
   set_time_limit(120s)
   (width, height) = each((390, 800), (844, 390))
@@ -38,15 +49,7 @@ test "on a phone, every move can be made with the whole ladder and the poster in
     "Pinch block 12", "Remove a block", "Add a block", "Pinch block 2", "Tip the top",
   ]
 
-  for control in controls {
-    tab.focus(control)  // This scrolls to it, if it's out of sight.
-    box = tab.bounding_box(control)
-    expect holds(screen, box) and box.width > 6.0
-    expect_stage_in_sight(tab, screen)
-    tab.tap(control)
-    wait(600ms)
-  }
-
+  press_in_sight(tab, screen, controls)
   expect headline(tab) == "Holding 1 wave" and (not is_puzzle or tally(tab) == "Moves 14 Par 13")
 }
 
@@ -62,6 +65,15 @@ test "on a phone, the opening ladder's controls need no scrolling" {
   }
 }
 
+// Expects each part of the poster to be on it, and clear of the others.
+fn expect_poster_readable(tab: BrowserTab) {
+  poster = tab.bounding_box(css(".billboard"))
+  parts = tab.bounding_boxes(css(".billboard :is(h2, .tally, .portrait, .wording)"))
+  for at, part in parts {
+    expect holds(poster, part) and not parts[..at].any(other => other.overlaps(part))
+  }
+}
+
 test "every poster has room for its picture and its words" {
   set_time_limit(120s)
   (width, height) = each((390, 800), (844, 390), (1280, 800))
@@ -70,14 +82,36 @@ test "every poster has room for its picture and its words" {
   for puzzle in Puzzle.all {
     open_puzzle(tab, puzzle.title)
     expect_stage_in_sight(tab, screen)
-    poster = tab.bounding_box(css(".billboard"))
-    parts = tab.bounding_boxes(css(".billboard :is(h2, .tally, .portrait, .wording)"))
-    for at, part in parts {
-      expect holds(poster, part) and not parts[..at].any(other => other.overlaps(part))
-    }
-
+    expect_poster_readable(tab)
     expect tab.bounding_box(css(".billboard .portrait")).height > 190.0
   }
+}
+
+test "no words of any poster overlap on a small screen (taps case 4)" {
+  set_time_limit(240s)
+  tab = take_a_seat()
+  for puzzle in Puzzle.all {
+    open_puzzle(tab, puzzle.title)
+    for (width, height) in [
+      (375, 553), (360, 640), (800, 600), (740, 360), (667, 375), (568, 320),
+    ] {
+      tab.resize(width, height)
+      expect_poster_readable(tab)
+      if puzzle != :grand_finale { continue }
+      expect tab.texts(css(".runs .wording"))
+        == ["1 and 2 Harlequin", "3 to 5 Mermaid", "6 Harlequin", "7 and 8 Mermaid"]
+    }
+  }
+}
+
+test "on a small phone on its side, the ladder is in sight at each press (taps case 5)" {
+  set_time_limit(120s)
+  is_puzzle = each(false, true)
+  tab = take_a_seat(has_touch_screen: true)
+  screen = hold_phone(tab, 568, 320)
+  if is_puzzle { open_puzzle(tab, "The Concertina") }
+  press_in_sight(tab, screen, ["Mermaid", "Pinch block 4", "Add a block", "Tuck the mint ticket"])
+  expect not is_puzzle or tally(tab) == "Moves 3 Par 9"
 }
 
 test "on a phone, a tap just beside a lit ribbon tucks the ticket, and doesn't pinch" {
