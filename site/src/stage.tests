@@ -114,6 +114,35 @@ test "on a small phone on its side, the ladder is in sight at each press (taps c
   expect not is_puzzle or tally(tab) == "Moves 3 Par 9"
 }
 
+// These have the limits themselves, both sides of each size at which the layout changes, and some
+// in between.
+const widths = [360, 440, 567, 568, 640, 759, 760, 860, 861, 1100, 1920]
+const heights = [320, 400, 479, 480, 520, 521, 553, 660, 780, 1100]
+
+test "in every window within the limits, the fullest posters can be read, with the ladder in sight" {
+  set_time_limit(240s)
+  tab = take_a_seat()
+  open_puzzle(tab, each("The Grand Finale", "A Tall Story"))
+  for _ in 0..6 { tab.press("a") }
+  for width in widths {
+    for height in heights {
+      if width < 568 and height < 553 { continue }
+      screen = hold_phone(tab, width, height)
+      for control in ["Puzzles", "Mermaid"] {
+        tab.focus(control)
+        expect holds(screen, tab.bounding_box(control))
+        expect holds(screen, tab.bounding_box(css(".stage")))
+      }
+
+      expect_stage_in_sight(tab, screen)
+      expect_poster_readable(tab)
+
+      // Any smaller, and one outfit would look much like another.
+      expect tab.bounding_boxes(css(".billboard .panel")).all(panel => panel.height >= 20.0)
+    }
+  }
+}
+
 test "on a phone, a tap just beside a lit ribbon tucks the ticket, and doesn't pinch" {
   set_time_limit(120s)
   tab = take_a_seat(has_touch_screen: true)
