@@ -18,7 +18,7 @@
 
 /* On an upright phone the stage stays put, and the controls share the screen with it. The rest
    of them are below, and scroll by themselves. */
-@media (max-width: 860px) and (not ((max-height: 520px) and (min-width: 600px))) {
+@media (width < 568px), (max-width: 860px) and (orientation: portrait) {
   .theater {
     grid-template: auto minmax(0, 1fr) clamp(9rem, 32.5%, 17rem) / minmax(0, 1fr);
     height: 100dvh;
@@ -29,8 +29,8 @@
   .theater > :global(.playbill) { overflow-y: auto; }
 }
 
-/* On its side, it has the two columns of a desk. */
-@media (max-height: 520px) and (min-width: 600px) {
-  .theater { grid-template-columns: 20rem minmax(0, 1fr); }
+/* On its side, it has the two columns of a desk. The controls give way before the stage does. */
+@media (width >= 568px) and (orientation: landscape) and ((max-width: 860px) or (max-height: 520px)) {
+  .theater { grid-template-columns: min(20rem, 100% - 336px) minmax(0, 1fr); }
   .theater > :global(.stage) { min-height: 0; }
 }

@@ -49,12 +49,11 @@ h2 {
 ul { display: flex; flex-direction: column; margin: 0; padding: 0; }
 .want { display: flex; align-items: center; gap: .35em; margin: 0; }
 
-/* Each run's words stand beside its blocks, in a bracket. */
+/* Each run's words stand beside its blocks, in a bracket that's never shorter than they are. */
 .runs { height: calc(var(--blocks) * var(--block-height)); }
 
 .runs .want {
   flex-basis: 0;
-  min-height: 0;
   margin: 1px 0;
   padding-left: .3em;
   border-left: 2px solid var(--velvet);
@@ -89,9 +88,35 @@ ul { display: flex; flex-direction: column; margin: 0; padding: 0; }
   .sample { display: none; }
 }
 
-/* With more width than height, the picture gets a column to itself. */
-@media (max-height: 520px) and (min-width: 760px) {
+/* On a low stage, the picture gets a column to itself. */
+@container stage (height < 480px) and (width >= 510px) {
   .billboard { grid-template: auto auto minmax(0, 1fr) / 13.5em minmax(0, 1fr); }
   .small-print { gap: .6em; }
   .pose { grid-row: span 3; order: -1; }
+}
+
+/* If it's narrow too, there's no room for brackets, and the runs join the rest of the words. */
+@container stage (height < 480px) and (width < 510px) {
+  .billboard {
+    grid-template: repeat(4, auto) / auto minmax(0, 1fr);
+    align-items: center;
+    gap: .15em .6em;
+    padding-block: .6em;
+    container-type: size;
+  }
+
+  .pose {
+    --block-height: min(100cqh / var(--blocks), (100cqw - 12.5em) / 1.6);
+    display: contents;
+    container-type: normal;
+  }
+
+  .pose > :global(.portrait) { grid-area: 1 / 1 / 5; }
+  h2 { font-size: 1.15em; }
+  .tally { padding: 0; }
+  .small-print { gap: 1px; padding-top: .25em; }
+  .runs { gap: 1px; height: auto; }
+  .runs .want { margin: 0; padding: 0; border: 0; }
+  .runs :is(small, strong) { display: inline; font-size: 1em; }
+  .runs .wording { line-height: 1; }
 }

@@ -52,3 +52,8 @@ strong { align-self: end; color: var(--velvet); font: 700 1.05rem / 1.15 var(--f
   .box-office button { min-height: 2.1rem; padding-inline: .2rem; }
   .box-office .primary { padding-inline: .9rem; }
 }
+
+@container bill (width < 17.5rem) {
+  .box-office { flex-wrap: wrap; }
+  .box-office button { flex-basis: 40%; }
+}

@@ -28,6 +28,7 @@ h1 em {
 }
 
 .playbill { padding: 0 1.5rem 1rem; }
+.masthead, .playbill { container: bill / inline-size; }
 
 .act {
   display: flex;
@@ -92,4 +93,11 @@ h2 {
   .stepper button, .pegs button { width: 2.2rem; height: 2.2rem; }
   .pegs { flex: 1; justify-content: end; gap: .15rem; }
   .turntable { min-height: 2.2rem; }
+}
+
+@container bill (width < 17.5rem) {
+  .pegs { flex-basis: 100%; }
+  .length { width: 3.6rem; font-size: .8rem; }
+  .stepper { gap: 0; margin-left: auto; }
+  .turntable { flex-basis: 100%; }
 }

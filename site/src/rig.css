@@ -2,7 +2,7 @@
 .rig {
   position: absolute;
   inset: 0;
-  font-size: min((100cqh - 46px) / (var(--blocks) * 1.03 + .2), 100cqw / 2.1);
+  font-size: min((100cqh - var(--valance-height) - 18px) / (var(--blocks) * 1.03 + .2), 100cqw / 2.1);
   perspective: calc(var(--blocks) * 3em);
   perspective-origin: 50% 42%;
   transition: font-size .35s;
@@ -14,7 +14,7 @@
 .chain, .block { transform-style: preserve-3d; }
 
 .chain {
-  top: calc(30px + .65em);
+  top: calc(var(--valance-height) + 2px + .65em);
   left: 50%;
   transform-origin: 0 -1.5em;
 }

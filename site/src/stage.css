@@ -1,5 +1,6 @@
 .stage {
   --curtain-width: clamp(10px, 4.5vw, 110px);
+  --valance-height: 28px;
   position: relative;
   display: grid;
   grid-template: minmax(0, 1fr) auto / minmax(0, 1fr);
@@ -77,7 +78,7 @@
   width: min(100%, 24em);
   height: min(100% - 44px, 52em);
   margin-top: 28px;
-  font-size: clamp(11px, min(1.7cqw, 2.2vh), 18px);
+  font-size: clamp(11px, min(1.7cqw, 2.2cqh), 18px);
 }
 
 .with-poster .spotlight { grid-area: ladder; }
@@ -113,7 +114,7 @@
 
 .valance {
   inset: 0 0 auto;
-  height: 28px;
+  height: var(--valance-height);
   background: radial-gradient(ellipse 54% 100% at 50% 0, #4d0b17, #b72a35 45%, #6d1220 62%, var(--velvet) 86%, var(--brass) 89% 96%, transparent 99%) 50% 0 / 92px 100%;
   filter: drop-shadow(0 4px 5px #000a);
 }
@@ -183,10 +184,33 @@
 
 @media (max-height: 520px) and (min-width: 760px) {
   .apron { flex-wrap: nowrap; gap: .3rem; height: 4.3rem; padding: .9rem .5rem .15rem; }
-  .with-poster { --beam: 71%; grid-template-columns: minmax(0, 5.2fr) minmax(0, 2.7fr) minmax(0, 1fr); }
-  .with-poster > :global(.billboard) { width: min(100%, 30em); }
   .words { height: auto; text-align: start; }
   .headline { font-size: 1rem; line-height: 1.1; }
   .hint { font-size: .72rem; line-height: 1.05; }
   .apron button { height: 2.4rem; padding: 0 .6rem; font-size: .9rem; }
+}
+
+/* On a low stage the ladder is narrow, and the poster makes up in width what it lacks in height. */
+@container stage (height < 480px) {
+  .with-poster { --beam: 71%; grid-template-columns: minmax(200px, 5.2fr) minmax(0, 2.7fr) minmax(0, 1fr); }
+  .with-poster .wing { width: min(100%, 9cqh); }
+  .with-poster .wing figcaption { display: none; }
+
+  .with-poster > :global(.billboard) {
+    width: min(100%, 30em);
+    height: calc(100% - var(--valance-height) - 4px);
+    margin-top: calc(var(--valance-height) - 4px);
+  }
+}
+
+@container stage (height < 360px) {
+  .scene, .valance { --valance-height: 12px; }
+  .apron button { height: 2.2rem; min-height: 0; }
+}
+
+/* This leaves room for a hint of two lines, and for "Next puzzle" beside the other buttons. */
+@container stage (width < 360px) {
+  .headline { font-size: .95rem; }
+  .hint { font-size: .72rem; }
+  .apron button { padding: 0 .5rem; font-size: .9rem; }
 }

@@ -22,10 +22,14 @@
 .stub path { stroke-width: 1.6; }
 .stub text { fill: var(--ink); font: 700 9px var(--font-heading); text-anchor: middle; }
 
+/* On a phone the tickets stand side by side, if there's room. */
 @media (max-width: 860px), (max-height: 520px) {
-  .booth { grid-template-columns: repeat(3, minmax(0, 1fr)); gap: .5rem; }
-  .booth li { grid-template: 2.1rem 1.6rem / minmax(0, 1fr) 3.9rem; gap: .15rem .2rem; }
-  .booth .stub { max-height: 100%; }
-  .booth button { height: 100%; padding: 0; }
-  .whereabouts { grid-area: 2 / span 2; font-size: .7rem; text-align: center; }
+  .booth button { height: 2.1rem; padding: 0; }
+
+  @container bill (width >= 17.5rem) {
+    .booth { grid-template-columns: repeat(3, minmax(0, 1fr)); gap: .5rem; }
+    .booth li { grid-template: 2.1rem 1.6rem / minmax(0, 1fr) 3.9rem; gap: .15rem .2rem; }
+    .booth .stub { max-height: 100%; }
+    .whereabouts { grid-area: 2 / span 2; font-size: .7rem; text-align: center; }
+  }
 }

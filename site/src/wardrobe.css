@@ -36,3 +36,10 @@ button:hover:not([aria-disabled="true"]) img { translate: 0 -2px; }
   .wardrobe button { justify-items: center; gap: .2rem; padding-top: 3px; line-height: 1; }
   img { width: 2.9rem; aspect-ratio: 1 / .85; }
 }
+
+@container bill (width < 17.5rem) {
+  .wardrobe { grid-template-columns: 1.15fr 1fr 1fr 1fr; gap: 0; }
+  .wardrobe button { min-width: 0; font-size: .66rem; }
+  .parade { flex-wrap: wrap; align-content: start; gap: .2rem; min-height: 3.3rem; }
+  .parade small { flex-basis: 100%; text-align: left; }
+}
