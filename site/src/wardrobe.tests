@@ -361,3 +361,34 @@ test "the parade's switch is in sight, and its note pushes no control about" {
   wait(500ms)
   expect note(tab) != "" and tab.bounding_boxes(switches) == at_rest
 }
+
+test "in a puzzle, choosing the outfit that's on the back costs nothing (taps case 7)" {
+  tab = take_a_seat()
+  open_puzzle(tab, "Half and Half")
+  press_each(tab, ["Sorceress"])
+  expect tally(tab) == "Moves 0 Par 2"
+  expect_bill(tab, :ringmaster, :sorceress)
+}
+
+test "in a puzzle, a choice counts only if another outfit was next (taps case 8)" {
+  set_time_limit(120s)
+  tab = take_a_seat()
+  open_puzzle(tab, "The Concertina")
+  press_each(tab, ["Harlequin", "Harlequin"])
+  expect tally(tab) == "Moves 1 Par 9"
+
+  change_scene(tab, "Start again")
+  press_each(tab, ["Pinch block 3", "Tip the top", "Ringmaster"])
+  expect tally(tab) == "Moves 2 Par 9" and note(tab) == ""
+  press_each(tab, ["Tip the top", "Pinch block 3"])
+  wait(3s)
+  expect headline(tab) == "Presenting the Ringmaster" and tally(tab) == "Moves 4 Par 9"
+
+  change_scene(tab, "Start again")
+  press_each(tab, ["Pinch block 3", "Tip the top", "Harlequin", "Harlequin"])
+  expect tally(tab) == "Moves 3 Par 9"
+  press_each(tab, ["Ringmaster", "Pinch block 3"])
+  wait(3s)
+  expect_bill(tab, :sorceress, :ringmaster)
+  expect tally(tab) == "Moves 5 Par 9"
+}
