@@ -287,6 +287,13 @@ pub fn Ladder.apply(edit self, move: Move) -> Bool {
         - (if @is_at_rest() and latest == @outfit_on_stage() { 1 } else { 0 })
   }
 
+  // In a puzzle, no move is counted unless it changes something that the player can see.
+  claim if @parade == :barred and @move_count > old @move_count {
+    @blocks != old @blocks
+      or (any ticket: Ticket { @tucked.get(ticket) != (old @tucked).get(ticket) })
+      or @next_outfit() != (old self).next_outfit()
+  }
+
   if not @allows(move) { return false }
   match move {
     :topple(at) => @blocks[at].goal = @blocks[at].goal.other()
