@@ -31,7 +31,7 @@ pub fn Attempt.new(puzzle: Puzzle, is_helped: Bool) -> Attempt {
   claim (result.moves_shown is not none) == is_helped
 
   moves_shown: Size? = if is_helped { 0 } else { none }
-  Attempt { puzzle, toy: Toy(opening_length, can_parade: false), is_helped, moves_shown }
+  Attempt { puzzle, toy: Toy(opening_length, is_puzzle: true), is_helped, moves_shown }
 }
 
 pub fn is_struck(puzzle: Puzzle, toy: Toy) -> Bool {

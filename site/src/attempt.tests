@@ -76,7 +76,8 @@ test "Show me solves each puzzle in par, however often it's prompted, and earns 
 test "a refused move doesn't stop Show me, and one that's taken does" {
   var attempt = Attempt(:concertina, is_helped: true)
   attempt.show_next_move()
-  play(edit attempt, [:make(:choose(:ringmaster)), :make(:switch_parade), :let_go])
+  play(edit attempt, [:make(:choose(:ringmaster)), :make(:choose(:sorceress))])
+  play(edit attempt, [:make(:switch_parade), :let_go])
   expect attempt.moves_shown == 1
   play(edit attempt, [each(:tip, :hold_top(10), :make(:pinch(2)))])
   stopped = copy attempt

@@ -26,7 +26,8 @@ pub type Move =
   | switch_parade
 
 // While the costume parade is on, it's `due` to paint the back from a tip or a switching on until
-// the ladder is at rest, and is otherwise `ready`. One that's `barred` can't be switched on.
+// the ladder is at rest, and is otherwise `ready`. In a puzzle it's `barred`, and can't be switched
+// on.
 pub type Parade = barred | off | ready | due
 
 pub type Ladder {
@@ -61,15 +62,16 @@ pub type Ladder {
   // The top block never reaches its other face unnoticed.
   claim not @blocks[0].shows(@top_face.other())
 
-pub fn Ladder.new(length: Length, can_parade: Bool = true) -> Ladder {
+pub fn Ladder.new(length: Length, is_puzzle: Bool = false) -> Ladder {
   claim result.blocks.size == length and result.is_at_rest() and result.tucked.is_empty()
   claim result.move_count == 0
-  claim not result.is_parading() and result.allows(:switch_parade) == can_parade
+  claim not result.is_parading() and result.allows(:switch_parade) != is_puzzle
+  claim result.is_puzzle() == is_puzzle
 
   Ladder {
     blocks: List.filled_by(length, at => Block(at + 1, :first)),
     tucked: Map(),
-    parade: if can_parade { :off } else { :barred },
+    parade: if is_puzzle { :barred } else { :off },
   }
 }
 
@@ -109,6 +111,8 @@ pub fn Ladder.outfit_to_paint(self) -> Outfit? {
 }
 
 pub fn Ladder.is_parading(self) -> Bool { @parade is :ready | :due }
+
+pub fn Ladder.is_puzzle(self) -> Bool { @parade == :barred }
 
 // The position of the block that a ribbon lies along now.
 pub fn Ladder.block_under(self, ribbon: Ribbon) -> Int { ribbon.block(@hinge(ribbon.hinge).edge()) }
@@ -153,7 +157,8 @@ pub fn Ladder.allows(self, move: Move) -> Bool {
     :remove_block => @blocks.size > fewest_blocks and not @has_ticket_in_last_hinge()
     :tuck(ticket, ribbon) => not @tucked.has(ticket) and @is_in_view(ribbon) and @is_vacant(ribbon)
     :pull(ticket) => @tucked.get(ticket) is some(ribbon) and @is_in_view(ribbon)
-    :choose(choice) => choice != @outfit_on_stage()
+    :choose(choice) =>
+      choice != @outfit_on_stage() and not (@is_puzzle() and choice == @next_outfit())
     :switch_parade => @parade != :barred
   }
 }
@@ -236,9 +241,14 @@ pub fn Ladder.apply(edit self, move: Move) -> Bool {
     }
   }
 
-  // Any outfit but the one on stage can be chosen, and choosing moves no block.
+  // Any outfit can be chosen but the one on stage, and in a puzzle the one that's already next,
+  // whether that's waiting or on the back. Choosing moves no block.
+  spec next = (old @waiting) else (old @paintwork).outfit(was[0].goal.other())
   claim if move is :choose(choice) {
-    result == (choice != (old @paintwork).outfit(@top().goal)) and @blocks == old @blocks
+    result
+        == (choice != (old @paintwork).outfit(@top().goal)
+          and not (@is_puzzle() and choice == next))
+      and @blocks == old @blocks
   }
 
   // Only its switch starts or stops the parade, and that moves no block.
@@ -288,7 +298,7 @@ pub fn Ladder.apply(edit self, move: Move) -> Bool {
   }
 
   // In a puzzle, no move is counted unless it changes something that the player can see.
-  claim if @parade == :barred and @move_count > old @move_count {
+  claim if @is_puzzle() and @move_count > old @move_count {
     @blocks != old @blocks
       or (any ticket: Ticket { @tucked.get(ticket) != (old @tucked).get(ticket) })
       or @next_outfit() != (old self).next_outfit()

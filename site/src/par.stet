@@ -13,7 +13,7 @@ pub fn replay(moves: [Move]) -> Ladder {
     if puzzle.poster().matches(result) and not can_fall(result) { result.move_count >= puzzle.par }
   }
 
-  var ladder = Ladder(opening_length, can_parade: false)
+  var ladder = Ladder(opening_length, is_puzzle: true)
   var turnovers = List.filled(opening_length, 0)
   for done, move in moves {
     invariant ladder.parade == :barred

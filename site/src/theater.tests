@@ -35,7 +35,7 @@ test "each ladder plays just as a toy would that nothing else had touched" (
   var theater = Theater(), free_toy = Toy(6)
   for (bill, steps) in scenes {
     change_to(edit theater, bill)
-    var puzzle_toy = Toy(6, can_parade: false)
+    var puzzle_toy = Toy(6, is_puzzle: true)
     edit toy = if bill == :free_play { free_toy } else { puzzle_toy }
     expect theater.toy() == toy
     for step in steps {

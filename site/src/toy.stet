@@ -27,8 +27,8 @@ pub type Toy {
   claim 0 <= @tips_waiting <= 4
   claim @grip is none or @tips_waiting == 0
 
-pub fn Toy.new(length: Length, can_parade: Bool = true) -> Toy {
-  Toy { ladder: Ladder(length, can_parade: can_parade) }
+pub fn Toy.new(length: Length, is_puzzle: Bool = false) -> Toy {
+  Toy { ladder: Ladder(length, is_puzzle: is_puzzle) }
 }
 
 // Whether there's no peg on the ladder, and no hand.
