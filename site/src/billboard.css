@@ -38,7 +38,8 @@ h2 {
 
 .pose {
   --block-height: min(100cqh / var(--blocks), (100cqw - 7.6em) / 1.6);
-  display: flex;
+  display: grid;
+  grid-auto-flow: column;
   align-items: center;
   justify-content: center;
   gap: .4em;
@@ -59,8 +60,9 @@ ul { display: flex; flex-direction: column; margin: 0; padding: 0; }
   border-left: 2px solid var(--velvet);
 }
 
-.runs small { display: block; color: inherit; font-size: .85em; line-height: 1; }
-.runs strong { display: block; font: 700 1em / 1 var(--font-heading); }
+.runs .wording { display: flex; flex-direction: column; }
+.runs small { color: inherit; font-size: .85em; line-height: 1; }
+.runs strong { font: 700 1em / 1 var(--font-heading); }
 
 .small-print { gap: .25em; padding-top: .4em; border-top: 1px solid var(--velvet); font-size: .9em; }
 .sample { flex: none; width: 1.7em; }
@@ -107,16 +109,20 @@ ul { display: flex; flex-direction: column; margin: 0; padding: 0; }
 
   .pose {
     --block-height: min(100cqh / var(--blocks), (100cqw - 12.5em) / 1.6);
-    display: contents;
+    grid-area: 1 / 1 / 5 / 3;
+    grid-template: subgrid / subgrid;
+    order: -1;
+    align-self: stretch;
+    gap: inherit;
     container-type: normal;
   }
 
   .pose > :global(.portrait) { grid-area: 1 / 1 / 5; }
-  h2 { font-size: 1.15em; }
-  .tally { padding: 0; }
-  .small-print { gap: 1px; padding-top: .25em; }
-  .runs { gap: 1px; height: auto; }
+  h2 { grid-area: 1 / 2; font-size: 1.15em; }
+  .tally { grid-area: 2 / 2; padding: 0; }
+  .runs { grid-area: 3 / 2; gap: 1px; height: auto; }
   .runs .want { margin: 0; padding: 0; border: 0; }
-  .runs :is(small, strong) { display: inline; font-size: 1em; }
-  .runs .wording { line-height: 1; }
+  .runs .wording { flex-direction: row; align-items: baseline; gap: .3em; }
+  .runs small { font-size: 1em; }
+  .small-print { grid-area: 4 / 2; gap: 1px; padding-top: .25em; }
 }

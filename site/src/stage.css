@@ -176,6 +176,10 @@
   .with-poster .wing figcaption { display: none; }
 }
 
+@media (max-width: 860px) and (max-height: 860px) {
+  .with-poster .wing figcaption { display: none; }
+}
+
 @media (max-height: 520px) {
   .wing { grid-template-rows: auto; width: min(100%, 17vh); }
   .wing figcaption { display: none; }
@@ -194,7 +198,6 @@
 @container stage (height < 480px) {
   .with-poster { --beam: 71%; grid-template-columns: minmax(200px, 5.2fr) minmax(0, 2.7fr) minmax(0, 1fr); }
   .with-poster .wing { width: min(100%, 9cqh); }
-  .with-poster .wing figcaption { display: none; }
 
   .with-poster > :global(.billboard) {
     width: min(100%, 30em);
