@@ -1,5 +1,7 @@
 import test_tabs { BrowserTab, css, wait }
-import ./audience { headline, hint, take_a_seat, whereabouts }
+import ./audience {
+  change_scene, headline, hint, open_puzzle, press_each, take_a_seat, whereabouts,
+}
 
 with test_tabs
 
@@ -144,4 +146,39 @@ test "a Find waits in a hidden tab, and ends in slow motion too" {
   expect headline(tab) == "Quick change!"
   wait(9s)
   expect whereabouts(tab)[0] == "Front of block 5, left ribbon"
+}
+
+// Each case has the buttons to press before the ticket is picked up, the key to press after, and
+// the caption. The keyboard is on a lit ribbon meanwhile, which a tip takes out of view.
+test "however a ticket's turn in the hand ends, the caption and the keyboard's place come back" {
+  set_time_limit(120s)
+  (buttons, key, caption): (List<Text>, Text?, Text) = each(
+    (["Pinch block 4"], "t", "Solved in 2"),
+    (["Add a block", "Pinch block 4", "Tip the top"], "r", "Solved in 4"),
+    (["Show me"], none, "That's the pose"),
+    (["Pinch block 4"], "escape", "Presenting the Ringmaster"),
+  )
+
+  tab = take_a_seat()
+  open_puzzle(tab, "Half and Half")
+  press_each(tab, buttons)
+  wait(200ms)  // Show me's curtain has to open first.
+  press_each(tab, ["Tuck the rose ticket"])
+  expect whereabouts(tab)[1] == "In your hand" and tab.count(css(".vacancy:focus")) == 1
+  if key is some(pressed) { tab.press(pressed) }
+  wait(8s)
+  expect headline(tab) == caption and whereabouts(tab)[1] == "In your pocket"
+  expect tab.is_focused("Tuck the rose ticket")
+}
+
+test "a ticket can be picked up again once the puzzle is solved, and the next solving puts it away" {
+  tab = take_a_seat()
+  open_puzzle(tab, "Half and Half")
+  for _ in 0..2 {
+    press_each(tab, ["Tuck the mint ticket", "Pinch block 4", "Tip the top"])
+    expect headline(tab) == "Solved in 2"
+    press_each(tab, ["Tuck the mint ticket", "Tip the top"])
+    expect whereabouts(tab)[2] == "In your hand"
+    change_scene(tab, "Start again")
+  }
 }
