@@ -32,6 +32,7 @@ live plaything = @house.toy()
 pub live puzzle = @house.attempt?.puzzle
 pub live count = @house.attempt?.count()
 pub live score = @house.attempt?.score()
+pub live is_solved = @house.attempt?.solved_in is not none
 pub live is_showing = @house.attempt?.moves_shown is not none
 pub live bests = @house.bests
 pub live is_curtain_closed = @house.is_curtain_closed

@@ -16,12 +16,25 @@ action pick_up(ticket: Ticket) {
   Window.focus_match(".vacancy", 0)
 }
 
-pub fn put_away() { @in_hand = none }
+// The lit ribbons go too, so the focus returns to the ticket's button, unless it has moved on to
+// some other control.
+pub fn put_away() {
+  ticket = @in_hand.take() else return
+  has_moved_on = Window.find("button:not(.vacancy), input, dialog *", "").any(found => found.1)
+  if not has_moved_on { Window.focus("errand-{ticket.name}") }
+}
+
+// While a ticket is in hand, the caption is about that, and can't give the score.
+task put_away_on_solving {
+  run while show.is_solved
+
+  put_away()
+}
 
 pub fn tuck(ticket: Ticket, ribbon: Ribbon) {
   show.attempt(:tuck(ticket, ribbon))
   if not show.ladder.tucked.has(ticket) { return }
-  put_away()
+  @in_hand = none
 
   // The ribbon's button is about to go, and a tip is what comes next.
   Window.focus("tip")
@@ -70,6 +83,7 @@ pub view TicketBooth() {
           if @in_hand == ticket { "In your hand" } else { {place_of(show.ladder, ticket).words()} }
         </span>
         <button
+          id="errand-{ticket.name}"
           class="small"
           aria-label="{errand.verb} the {ticket.name} ticket"
           on.click={run(errand, ticket)}
