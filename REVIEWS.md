@@ -1,5 +1,7 @@
 # Reviews
 
+Bugs 1 to 5 below have since been fixed. The owner has settled bug 6 and the questions, and README.md has the rules as they stand.
+
 ## 2027-01-08, at 3e47edf
 
 I ran the release build in headless Chromium, with its mouse, key and touch events. Sizes are the page's, in CSS pixels. I used no real phone or screen reader, and didn't listen to the sound.
