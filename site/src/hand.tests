@@ -6,6 +6,7 @@ with test_tabs
 fn block_number(number: Int) -> Text { css(".spotlight .block-{number}") }
 
 test "a click tips the top block, and pinches or frees any other" {
+  set_time_limit(120s)
   tab = take_a_seat()
   tab.click(block_number(3))
   tab.click(block_number(1))

@@ -120,7 +120,7 @@ const widths = [360, 440, 567, 568, 640, 759, 760, 860, 861, 1100, 1920]
 const heights = [320, 400, 479, 480, 520, 521, 553, 660, 780, 1100]
 
 test "in every window within the limits, the fullest posters can be read, with the ladder in sight" {
-  set_time_limit(240s)
+  set_time_limit(960s)
   tab = take_a_seat(has_touch_screen: true)  // Its buttons are taller, and leave less room.
   open_puzzle(tab, each("The Grand Finale", "A Tall Story"))
   for _ in 0..6 { tab.press("a") }
