@@ -1,5 +1,8 @@
 import test_tabs { css, wait }
-import ./audience { change_scene, headline, open_puzzle, paintings, placement, take_a_seat }
+import ./audience {
+  change_scene, desk, headline, next_outfit, open_puzzle, paintings, placement, resize_window,
+  take_a_seat,
+}
 
 with test_tabs
 
@@ -63,9 +66,8 @@ test "the whole ladder fits on the stage, on a phone and on a desk" {
   tab = take_a_seat()
   for key in ["r", "a"] {
     for _ in 0..7 { tab.press(key) }
-    for (width, height) in [(360, 700), (1280, 800)] {
-      tab.resize(width, height)
-      wait(500ms)
+    for size in [(360, 700), desk] {
+      resize_window(tab, size)
       blocks = tab.bounding_boxes(css(".spotlight .block"))
       last = blocks[blocks.size - 1]
       expect blocks[0].y > tab.bounding_box(css(".stage")).y
@@ -97,7 +99,7 @@ test "a reload starts afresh, and keeps only the sound setting" {
   wait(1s)  // A tip that had outlasted the reload would set off now.
   expect tab.screen() == opening and headline(tab) == "Presenting the Ringmaster"
   expect paintings(tab).join(" ") == "ringmaster ".repeat(5) + "props-first"
-  expect tab.texts(css(".wardrobe [aria-pressed=true]")) == ["Sorceress"]
+  expect next_outfit(tab) == "Sorceress"
   expect tab.count(css(".peg, .tucked, .vacancy")) == 0
   expect tab.value("Turn") == "-30" and not tab.is_checked("Slow motion")
   expect not tab.is_checked("Sound")

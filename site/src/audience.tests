@@ -12,20 +12,36 @@ pub fn take_a_seat(has_touch_screen: Bool = false) -> BrowserTab {
   tab
 }
 
-// Returns the window's box.
-pub fn hold_phone(tab: BrowserTab, width: Int, height: Int) -> BoundingBox {
-  tab.resize(width, height)
+// A window's width and height, in pixels.
+pub type WindowSize = (Int, Int)
+
+pub const upright_phone: WindowSize = (390, 800)
+pub const sideways_phone: WindowSize = (844, 390)
+pub const desk: WindowSize = (1280, 800)
+
+// Waits for the ladder to grow or shrink to fit.
+pub fn resize_window(tab: BrowserTab, size: WindowSize) {
+  tab.resize(size.0, size.1)
   wait(500ms)
-  BoundingBox { x: 0.0, y: 0.0, width: F64(width), height: F64(height) }
+}
+
+pub fn open_on_a_phone(size: WindowSize) -> BrowserTab {
+  tab = take_a_seat(has_touch_screen: true)
+  resize_window(tab, size)
+  tab
 }
 
 // In pixels from the window's top left corner.
 pub data Spot { x: F64, y: F64 }
 
-pub fn center_of(tab: BrowserTab, target: Str) -> Spot {
-  box = tab.bounding_box(target)
+pub fn center(box: BoundingBox) -> Spot {
   Spot { x: box.x + box.width / 2.0, y: box.y + box.height / 2.0 }
 }
+
+pub fn center_of(tab: BrowserTab, target: Str) -> Spot { center(tab.bounding_box(target)) }
+
+// The target for a block on stage. The top block is number 1.
+pub fn block_number(number: Int) -> Text { css(".spotlight .block-{number}") }
 
 // Puts a finger on a spot, whatever is there.
 pub fn touch(tab: BrowserTab, spot: Spot, finger: Int = 1) {
@@ -51,12 +67,18 @@ pub fn headline(tab: BrowserTab) -> Text { tab.texts(css(".headline")).join("") 
 pub fn hint(tab: BrowserTab) -> Text { tab.texts(css(".hint")).join("") }
 
 pub fn placement(tab: BrowserTab, number: Int) -> Text {
-  tab.attribute(css(".spotlight .block-{number}"), "style") else ""
+  tab.attribute(block_number(number), "style") else ""
 }
+
+// How many blocks are drawn on stage.
+pub fn block_count(tab: BrowserTab) -> Int { tab.count(css(".spotlight .block")) }
+
+// What the controls say of that, as in "6 blocks".
+pub fn length(tab: BrowserTab) -> Text { tab.texts(css(".length")).join("") }
 
 // The painting on each block's front, from the top down.
 pub fn paintings(tab: BrowserTab) -> List<Text> {
-  List.filled_by(tab.count(css(".spotlight .block")), at => painting(tab, at + 1))
+  List.filled_by(block_count(tab), at => painting(tab, at + 1))
 }
 
 fn painting(tab: BrowserTab, number: Int) -> Text {
@@ -64,7 +86,12 @@ fn painting(tab: BrowserTab, number: Int) -> Text {
   is_upright = style.contains("rotateX(0deg)")
   if not is_upright and not style.contains("180deg") { return "falling" }
   face = if is_upright { "first" } else { "second" }
-  address = tab.attribute(css(".spotlight .block-{number} .{face} image"), "href") else ""
+  art_in(tab, ".spotlight .block-{number} .{face}")
+}
+
+// The name of the painting inside an element, such as "mermaid" or "props-first".
+pub fn art_in(tab: BrowserTab, selector: Str) -> Text {
+  address = tab.attribute(css("{selector} image"), "href") else ""
   address.replace("/art/", "").replace(".svg", "")
 }
 
@@ -72,6 +99,16 @@ pub fn whereabouts(tab: BrowserTab) -> List<Text> { tab.texts(css(".whereabouts"
 
 // The numbers of the pinched blocks.
 pub fn pegs(tab: BrowserTab) -> Text { tab.texts(css(".pegs [aria-pressed=true]")).join(" ") }
+
+// The words under the outfit that the wardrobe marks as next.
+pub fn next_outfit(tab: BrowserTab) -> Text {
+  tab.texts(css(".wardrobe [aria-pressed=true]")).join(" ")
+}
+
+// What the wardrobe says of an outfit that's waiting for rest.
+pub fn wardrobe_note(tab: BrowserTab) -> Text { tab.texts(css(".waiting")).join(" ") }
+
+pub fn is_curtain_closed(tab: BrowserTab) -> Bool { tab.count(css(".stage.closed")) == 1 }
 
 // Presses a button that changes the ladder, and waits for the curtain to open.
 pub fn change_scene(tab: BrowserTab, button: Str) {
@@ -84,13 +121,19 @@ pub fn open_puzzle(tab: BrowserTab, title: Str) {
   change_scene(tab, title)
 }
 
-// Presses each button in turn, and lets everything stop after each.
+// For half a second after a press, another in the same place can be ignored as the rest of a double
+// click or tap. Presses that are this far apart are each taken by themselves.
+pub const between_presses = 600ms
+
+// Presses each button in turn, and lets a tip's wave run out before the next.
 pub fn press_each(tab: BrowserTab, buttons: List<Text>) {
   for button in buttons {
     tab.click(button)
-    wait(if button == "Tip the top" { 3s } else { 600ms })
+    wait(if button == "Tip the top" { 3s } else { between_presses })
   }
 }
+
+pub fn poster_title(tab: BrowserTab) -> Text { tab.texts(css(".billboard h2")).join("") }
 
 pub fn tally(tab: BrowserTab) -> Text { tab.texts(css(".tally")).join("") }
 

@@ -1,17 +1,13 @@
 import test_tabs { BrowserTab, css, wait }
 import ./audience {
-  change_scene, open_puzzle, paintings, press_each, take_a_seat, tally, unmet, whereabouts,
+  art_in, block_number, change_scene, length, open_puzzle, paintings, press_each, take_a_seat,
+  tally, unmet, whereabouts,
 }
 
 with test_tabs
 
 fn pictured(tab: BrowserTab, count: Int) -> Text {
-  List
-    .filled_by(count, at => {
-      address = tab.attribute(css(".billboard .panel:nth-child({at + 1}) image"), "href") else ""
-      address.replace("/art/", "").replace(".svg", "")
-    })
-    .join(" ")
+  List.filled_by(count, at => art_in(tab, ".billboard .panel:nth-child({at + 1})")).join(" ")
 }
 
 test "the poster gives the pose in words and as a picture, and free play has none" {
@@ -49,9 +45,9 @@ test "looking and fiddling cost nothing, nor does a tip that has no room (case 5
   set_time_limit(120s)
   tab = take_a_seat()
   open_puzzle(tab, "The Concertina")
-  tab.point_at(css(".spotlight .block-1"), 50, 30)
+  tab.point_at(block_number(1), 50, 30)
   tab.pointer_down()
-  tab.point_at(css(".spotlight .block-1"), 50, 80)
+  tab.point_at(block_number(1), 50, 80)
   wait(500ms)
   expect paintings(tab)[0] == "falling"
   tab.pointer_up()
@@ -74,7 +70,7 @@ test "Start again resets the count, and Find counts its pegs and its tip (case 6
   open_puzzle(tab, "The Concertina")
   press_each(tab, ["Add a block", "Pinch block 3", "Tip the top"])
   change_scene(tab, "Start again")
-  expect tally(tab) == "Moves 0 Par 9" and tab.texts(css(".length")) == ["6 blocks"]
+  expect tally(tab) == "Moves 0 Par 9" and length(tab) == "6 blocks"
   press_each(tab, ["Tuck the gold ticket", "Block 1, left ribbon", "Tip the top"])
   press_each(tab, ["Pinch block 3", "Pinch block 5"])
   expect tally(tab) == "Moves 4 Par 9"

@@ -1,25 +1,22 @@
-import test_tabs { BrowserTab, css, wait }
+import test_tabs { css, wait }
 import ./audience {
-  change_scene, headline, open_puzzle, paintings, placement, press_each, take_a_seat, whereabouts,
+  block_count, block_number, change_scene, headline, is_curtain_closed, open_puzzle, paintings,
+  pegs, placement, press_each, take_a_seat, wardrobe_note, whereabouts,
 }
 
 with test_tabs
-
-fn length(tab: BrowserTab) -> Int { tab.count(css(".spotlight .block")) }
-
-fn is_closed(tab: BrowserTab) -> Bool { tab.count(css(".stage.closed")) == 1 }
 
 test "the free-play ladder waits with its peg, wave, choice and ticket (case 8)" {
   tab = take_a_seat()
   press_each(tab, ["Add a block", "Add a block", "Tuck the mint ticket", "Block 1, right ribbon"])
   press_each(tab, ["Pinch block 5", "Tip the top", "Mermaid"])
   open_puzzle(tab, "Half and Half")
-  expect length(tab) == 6 and tab.count(css(".peg, .tucked, .waiting")) == 0
+  expect block_count(tab) == 6 and tab.count(css(".peg, .tucked, .waiting")) == 0
   press_each(tab, ["Pinch block 4", "Tip the top"])
   change_scene(tab, "Free play")
-  expect length(tab) == 8 and tab.texts(css(".pegs [aria-pressed=true]")) == ["5"]
+  expect block_count(tab) == 8 and pegs(tab) == "5"
   expect headline(tab) == "Holding 1 wave"
-  expect tab.is_visible("The Mermaid goes on once the ladder is at rest.")
+  expect wardrobe_note(tab) == "The Mermaid goes on once the ladder is at rest."
   expect whereabouts(tab)[2] == "Back of block 2, right ribbon"
   tab.click("Pinch block 5")
   wait(3s)
@@ -40,7 +37,7 @@ test "a wave and the tips behind it are set aside in midair, and carry on" {
   press_each(tab, ["Tip the top"])
   tab.click("Free play")
   wait(640ms)
-  expect is_closed(tab) and placement(tab, 3) == in_midair and tab.value("Turn") == "40"
+  expect is_curtain_closed(tab) and placement(tab, 3) == in_midair and tab.value("Turn") == "40"
   wait(1s)
   expect headline(tab) == "3 waves at once!"
   wait(3s)
@@ -53,7 +50,7 @@ test "the two halves of the curtain have met before one ladder replaces another"
   tab.click("Add a block")
   tab.click("Puzzles")
   tab.click("Half and Half")
-  while length(tab) == 7 { wait(20ms) }
+  while block_count(tab) == 7 { wait(20ms) }
   (left, right) = (tab.bounding_box(css(".curtain.left")), tab.bounding_box(css(".curtain.right")))
   expect left.overlaps(right)
   wait(1s)
@@ -70,8 +67,8 @@ test "nothing that's done as the curtain closes reaches either ladder" {
 
   for _ in 0..2 {
     wait(4s)
-    expect length(tab) == 6 and headline(tab) == "Presenting the Ringmaster"
-    expect tab.count(css(".peg, .vacancy")) == 0 and not is_closed(tab)
+    expect block_count(tab) == 6 and headline(tab) == "Presenting the Ringmaster"
+    expect tab.count(css(".peg, .vacancy")) == 0 and not is_curtain_closed(tab)
     if tab.is_visible("Free play") { tab.click("Free play") }
   }
 }
@@ -80,15 +77,15 @@ test "the curtain ends a drag, and puts away a ticket in hand" {
   set_time_limit(120s)
   tab = take_a_seat(has_touch_screen: true)
   tab.click("Tuck the gold ticket")
-  tab.finger_down(css(".spotlight .block-1"), 70, 5)
-  tab.finger_move(css(".spotlight .block-1"), 70, 55)
+  tab.finger_down(block_number(1), 70, 5)
+  tab.finger_move(block_number(1), 70, 55)
   wait(500ms)
   expect paintings(tab)[0] == "falling"
   tab.press_in("Puzzles", "enter")
   tab.press_in("Half and Half", "enter")
   expect whereabouts(tab)[0] == "In your pocket"
   wait(1s)
-  tab.finger_move(css(".spotlight .block-1"), 70, 200)
+  tab.finger_move(block_number(1), 70, 200)
   wait(500ms)
   expect paintings(tab)[0] == "ringmaster"
 
@@ -105,5 +102,5 @@ test "the later of two changes is the one that goes on" {
   tab.click("Start again")
   wait(each(100ms, 600ms))
   change_scene(tab, "Free play")
-  expect length(tab) == 7 and not is_closed(tab) and not tab.is_visible("Start again")
+  expect block_count(tab) == 7 and not is_curtain_closed(tab) and not tab.is_visible("Start again")
 }

@@ -1,7 +1,8 @@
 import test_tabs { BoundingBox, BrowserTab, becomes_true, css, wait }
 import ./audience {
-  Spot, center_of, headline, open_puzzle, hold_phone, paintings, pegs, press_each, take_a_seat,
-  tap_at, touch, whereabouts,
+  Spot, between_presses, block_number, center, center_of, headline, is_curtain_closed, length,
+  open_on_a_phone, open_puzzle, paintings, pegs, press_each, take_a_seat, tap_at, touch,
+  upright_phone, whereabouts,
 }
 
 with test_tabs
@@ -9,7 +10,7 @@ with test_tabs
 test "one finger can tip the top while another pinches a block" {
   set_time_limit(120s)
   tab = take_a_seat(has_touch_screen: true)
-  tab.finger_down(css(".spotlight .block-4"), 50, 30)
+  tab.finger_down(block_number(4), 50, 30)
   tab.finger_down("Tip the top", 20, 20, finger: 2)
   tab.finger_up(finger: 2)
   wait(2s)
@@ -24,22 +25,15 @@ data Tap { box: BoundingBox, screen: Text }
 
 // Taps the middle of the box, and lets any waves run out.
 fn tap_in(tab: BrowserTab, box: BoundingBox, company: Company) -> Tap {
-  is_dialog_open = tab.count(css("dialog")) > 0
-  (sheet, heading) = if is_dialog_open {
-    (css("dialog"), css("dialog h2"))
-  } else {
-    (css("main"), css("h1"))
-  }
-
-  corner = tab.bounding_box(sheet)
+  heading = css(if tab.count(css("dialog")) > 0 { "dialog h2" } else { "h1" })
   if company is :stays_down | :lifts_sooner { tab.finger_down(heading, 5, 5, finger: 2) }
-  tab.finger_down(sheet, box.x - corner.x + box.width / 2.0, box.y - corner.y + box.height / 2.0)
+  touch(tab, center(box))
   if company == :lands_later { tab.finger_down(heading, 5, 5, finger: 2) }
   if company == :lifts_sooner { tab.finger_up(finger: 2) }
   tab.finger_up()
   if company is :stays_down | :lands_later { tab.finger_up(finger: 2) }
-  wait(600ms)  // Any sooner, and the next tap could be dropped as half of a double tap.
-  expect becomes_true(8s, () => not headline(tab).ends_with("!") and tab.count(css(".closed")) == 0)
+  wait(between_presses)
+  expect becomes_true(8s, () => not headline(tab).ends_with("!") and not is_curtain_closed(tab))
   Tap { box, screen: tab.screen() }
 }
 
@@ -84,15 +78,9 @@ test "two fingers that zoom the page press neither of the buttons under them" {
   expect tab.screen() == opening
 }
 
-fn upright_phone() -> BrowserTab {
-  tab = take_a_seat(has_touch_screen: true)
-  _ = hold_phone(tab, 390, 800)
-  tab
-}
-
 test "a tap on a button still counts if another finger takes a peg off meanwhile (taps case 6)" {
   set_time_limit(120s)
-  tab = upright_phone()
+  tab = open_on_a_phone(upright_phone)
   press_each(tab, ["Pinch block 4"])
   touch(tab, center_of(tab, "Tip the top"))
   tap_at(tab, center_of(tab, css(".spotlight .first .peg")), finger: 2)
@@ -103,7 +91,7 @@ test "a tap on a button still counts if another finger takes a peg off meanwhile
 
 test "a double tap on a lit ribbon leaves the ticket tucked, with a finger resting (taps case 6)" {
   set_time_limit(120s)
-  tab = upright_phone()
+  tab = open_on_a_phone(upright_phone)
   press_each(tab, ["Tuck the gold ticket"])
   ribbon = center_of(tab, "Block 1, left ribbon")
   touch(tab, center_of(tab, css("h1")), finger: 2)
@@ -136,7 +124,7 @@ fn Aim.spot(self, tab: BrowserTab) -> Spot {
 
 // Mint is picked up only if it's needed, since lit ribbons would cover the blocks.
 fn ladder_with_everything(first: Aim, second: Aim) -> BrowserTab {
-  tab = upright_phone()
+  tab = open_on_a_phone(upright_phone)
   press_each(tab, ["Pinch block 6", "Tuck the gold ticket", "Block 3, left ribbon"])
   if [first, second].any(aim => aim is :lit_ribbon | :end_of_ribbon) {
     press_each(tab, ["Tuck the mint ticket"])
@@ -166,21 +154,21 @@ test "two taps that overlap do what they would one after the other" {
   apart = ladder_with_everything(held, quick)
   (held_spot, quick_spot) = (held.spot(apart), quick.spot(apart))
   tap_at(apart, quick_spot)
-  wait(600ms)
+  wait(between_presses)
   tap_at(apart, held_spot)
   expected = last_screen(apart)
 
   tab = ladder_with_everything(held, quick)
   touch(tab, held_spot)
   tap_at(tab, quick_spot, finger: 2)
-  wait(600ms)
+  wait(between_presses)
   tab.finger_up()
   expect last_screen(tab) == expected
 }
 
 test "a tap still counts if another finger's move shifts the button from under it" {
   set_time_limit(120s)
-  tab = upright_phone()
+  tab = open_on_a_phone(upright_phone)
   open_puzzle(tab, "Half and Half")
   press_each(tab, ["Add a block", "Pinch block 4", "Tip the top"])
   tab.finger_down("Tip the top", 15, 20)
@@ -212,7 +200,7 @@ test "a double tap does the same with a finger resting as it does alone" {
   wait(100ms)
   tap_at(tab, spot)
   wait(1s)
-  (tickets, length) = (whereabouts(tab), tab.texts(css(".length"))[0])
-  expect "{pegs(tab)}; {tickets[0]}; {tickets[2]}; {length}" == expected
+  tickets = whereabouts(tab)
+  expect "{pegs(tab)}; {tickets[0]}; {tickets[2]}; {length(tab)}" == expected
   expect (tab.count(css("dialog")) == 1) == (aim == :puzzle_button)
 }

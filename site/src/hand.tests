@@ -1,9 +1,7 @@
 import test_tabs { BrowserTab, css, wait }
-import ./audience { headline, placement, take_a_seat }
+import ./audience { block_number, headline, placement, take_a_seat, whereabouts }
 
 with test_tabs
-
-fn block_number(number: Int) -> Text { css(".spotlight .block-{number}") }
 
 test "a click tips the top block, and pinches or frees any other" {
   set_time_limit(120s)
@@ -144,7 +142,7 @@ test "a finger that trembles on the top block doesn't undo a Find" {
   tab.finger_move(block_number(1), 50, 131)
   tab.finger_up()
   wait(2500ms)
-  expect tab.texts(css(".whereabouts"))[0] == "Front of block 1, left ribbon"
+  expect whereabouts(tab)[0] == "Front of block 1, left ribbon"
 }
 
 // Each case is how far down the block the finger is when Find is pressed, and where it lifts.

@@ -1,5 +1,5 @@
 import test_tabs { css, wait }
-import ./audience { headline, take_a_seat }
+import ./audience { headline, length, take_a_seat, whereabouts }
 
 with test_tabs
 
@@ -7,7 +7,7 @@ test "each key does what the help says" {
   tab = take_a_seat()
   for key in ["a", "a", "r", "t"] { tab.press(key) }
   wait(3s)
-  expect tab.texts(css(".length")) == ["7 blocks"] and headline(tab) == "Presenting the Sorceress"
+  expect length(tab) == "7 blocks" and headline(tab) == "Presenting the Sorceress"
   tab.press("w")
   wait(1800ms)
   expect headline(tab) == "3 waves at once!"
@@ -15,7 +15,7 @@ test "each key does what the help says" {
   expect tab.is_checked("Slow motion")
   tab.click("Tuck the gold ticket")
   tab.press("escape")
-  expect tab.texts(css(".whereabouts"))[0] == "In your pocket"
+  expect whereabouts(tab)[0] == "In your pocket"
 }
 
 test "M turns the sound back on" {

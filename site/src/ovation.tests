@@ -1,7 +1,7 @@
 import test_tabs { css }
 import ./audience {
-  change_scene, concertina_in_nine, headline, hint, open_puzzle, press_each, stars, take_a_seat,
-  tally, unmet, whereabouts,
+  change_scene, concertina_in_nine, headline, hint, open_puzzle, poster_title, press_each, stars,
+  take_a_seat, tally, unmet, whereabouts,
 }
 
 with test_tabs
@@ -15,7 +15,7 @@ test "par earns three stars and an ovation, and the next puzzle is offered (case
   expect headline(tab) == "Solved in 2" and stars(tab) == 3 and tab.count(css(".ovation")) == 1
   expect hint(tab) == "That's par! Next on the bill: Role Reversal."
   change_scene(tab, "Next puzzle")
-  expect tab.texts(css(".billboard h2")) == ["Role Reversal"] and tally(tab) == "Moves 0 Par 3"
+  expect poster_title(tab) == "Role Reversal" and tally(tab) == "Moves 0 Par 3"
   expect stars(tab) == 0 and tab.count(css(".ovation")) == 0 and tab.is_focused("Tip the top")
 }
 

@@ -1,15 +1,15 @@
 import test_tabs { css, wait }
-import ./audience { headline, hint, paintings, take_a_seat }
+import ./audience { block_count, headline, hint, length, paintings, take_a_seat }
 
 with test_tabs
 
 test "the ladder grows to twelve blocks and shrinks to five" {
   tab = take_a_seat()
   for _ in 0..6 { tab.click("Add a block") }
-  expect tab.texts(css(".length")) == ["12 blocks"] and tab.is_disabled("Add a block")
-  expect tab.count(css(".spotlight .block")) == 12
+  expect length(tab) == "12 blocks" and tab.is_disabled("Add a block")
+  expect block_count(tab) == 12
   for _ in 0..7 { tab.click("Remove a block") }
-  expect tab.texts(css(".length")) == ["5 blocks"] and tab.is_disabled("Remove a block")
+  expect length(tab) == "5 blocks" and tab.is_disabled("Remove a block")
 }
 
 test "a pinch leaves the performer half dressed, and waves pile up behind it" {

@@ -1,7 +1,7 @@
 import test_tabs { BrowserTab, becomes_true, css, wait }
 import ./audience {
-  change_scene, concertina_in_nine, headline, hint, open_puzzle, press_each, stars, take_a_seat,
-  tally, unmet, whereabouts,
+  change_scene, concertina_in_nine, headline, hint, length, open_puzzle, press_each, stars,
+  take_a_seat, tally, unmet, whereabouts,
 }
 import ./puzzle { Puzzle }
 
@@ -78,8 +78,8 @@ test "looking closer or picking up a ticket doesn't stop it" {
 test "it doesn't follow the visitor to another ladder" {
   tab = ask_to_be_shown("A Tall Story")
   wait(2s)
-  expect tab.texts(css(".length")) == ["7 blocks"]
+  expect length(tab) == "7 blocks"
   change_scene(tab, each("Free play", "Start again"))
   wait(10s)
-  expect tab.texts(css(".length")) == ["6 blocks"] and headline(tab) == "Presenting the Ringmaster"
+  expect length(tab) == "6 blocks" and headline(tab) == "Presenting the Ringmaster"
 }

@@ -1,5 +1,9 @@
 import test_tabs { BoundingBox, BrowserTab, css, wait }
-import ./audience { headline, hold_phone, open_puzzle, press_each, take_a_seat, tally }
+import ./audience {
+  WindowSize, between_presses, block_number, desk, headline, open_on_a_phone, open_puzzle,
+  poster_title, press_each, resize_window, sideways_phone, take_a_seat, tally, upright_phone,
+  whereabouts,
+}
 import ./puzzle { Puzzle }
 
 with test_tabs
@@ -11,12 +15,16 @@ fn holds(outer: BoundingBox, inner: BoundingBox) -> Bool {
     and inner.y + inner.height <= outer.y + outer.height + 0.5
 }
 
+fn box_of(size: WindowSize) -> BoundingBox {
+  BoundingBox { x: 0.0, y: 0.0, width: F64(size.0), height: F64(size.1) }
+}
+
 // Expects the whole ladder, and any poster, to be on the screen with nothing over them.
-fn expect_stage_in_sight(tab: BrowserTab, screen: BoundingBox) {
+fn expect_stage_in_sight(tab: BrowserTab, size: WindowSize) {
   scene = tab.bounding_box(css(".scene"))
   poster = css(".billboard")
   posters: List<BoundingBox> = if tab.count(poster) > 0 { tab.bounding_boxes(poster) } else { [] }
-  expect holds(screen, scene) and not tab.overflows_horizontally(css("html"))
+  expect holds(box_of(size), scene) and not tab.overflows_horizontally(css("html"))
   for block in tab.bounding_boxes(css(".spotlight .block")) {
     expect holds(scene, block) and not posters.any(box => box.overlaps(block))
   }
@@ -24,23 +32,22 @@ fn expect_stage_in_sight(tab: BrowserTab, screen: BoundingBox) {
   expect posters.all(box => holds(scene, box))
 }
 
-fn press_in_sight(tab: BrowserTab, screen: BoundingBox, controls: List<Text>) {
+fn press_in_sight(tab: BrowserTab, size: WindowSize, controls: List<Text>) {
   for control in controls {
     tab.focus(control)  // This scrolls to it, if it's out of sight.
     box = tab.bounding_box(control)
-    expect holds(screen, box) and box.width > 6.0
-    expect_stage_in_sight(tab, screen)
+    expect holds(box_of(size), box) and box.width > 6.0
+    expect_stage_in_sight(tab, size)
     tab.tap(control)
-    wait(600ms)
+    wait(between_presses)
   }
 }
 
 test "on a phone, every move can be made with the whole ladder and the poster in sight" {
   set_time_limit(120s)
-  (width, height) = each((390, 800), (844, 390))
+  size = each(upright_phone, sideways_phone)
   is_puzzle = each(false, true)
-  tab = take_a_seat(has_touch_screen: true)
-  screen = hold_phone(tab, width, height)
+  tab = open_on_a_phone(size)
   if is_puzzle { open_puzzle(tab, "The Grand Finale") }
   for _ in 0..6 { tab.press("a") }
   wait(500ms)
@@ -49,19 +56,21 @@ test "on a phone, every move can be made with the whole ladder and the poster in
     "Pinch block 12", "Remove a block", "Add a block", "Pinch block 2", "Tip the top",
   ]
 
-  press_in_sight(tab, screen, controls)
+  press_in_sight(tab, size, controls)
   expect headline(tab) == "Holding 1 wave" and (not is_puzzle or tally(tab) == "Moves 14 Par 13")
 }
 
 test "on a phone, the opening ladder's controls need no scrolling" {
   set_time_limit(120s)
-  (width, height) = each((390, 800), (844, 390))
+  size = each(upright_phone, sideways_phone)
   tab = take_a_seat()
-  screen = hold_phone(tab, width, height)
+  resize_window(tab, size)
   open_puzzle(tab, "Half and Half")
   scene = tab.bounding_box(css(".scene"))
   for box in tab.bounding_boxes(css(":is(.box-office, .apron, .act) button")) {
-    expect holds(screen, box) and not box.overlaps(scene) and min(box.width, box.height) >= 32.0
+    expect holds(box_of(size), box)
+      and not box.overlaps(scene)
+      and min(box.width, box.height) >= 32.0
   }
 }
 
@@ -76,12 +85,12 @@ fn expect_poster_readable(tab: BrowserTab) {
 
 test "every poster has room for its picture and its words" {
   set_time_limit(120s)
-  (width, height) = each((390, 800), (844, 390), (1280, 800))
+  size = each(upright_phone, sideways_phone, desk)
   tab = take_a_seat()
-  screen = hold_phone(tab, width, height)
+  resize_window(tab, size)
   for puzzle in Puzzle.all {
     open_puzzle(tab, puzzle.title)
-    expect_stage_in_sight(tab, screen)
+    expect_stage_in_sight(tab, size)
     expect_poster_readable(tab)
     expect tab.bounding_box(css(".billboard .portrait")).height > 190.0
   }
@@ -107,10 +116,10 @@ test "no words of any poster overlap on a small screen (taps case 4)" {
 test "on a small phone on its side, the ladder is in sight at each press (taps case 5)" {
   set_time_limit(120s)
   is_puzzle = each(false, true)
-  tab = take_a_seat(has_touch_screen: true)
-  screen = hold_phone(tab, 568, 320)
+  size = (568, 320)
+  tab = open_on_a_phone(size)
   if is_puzzle { open_puzzle(tab, "The Concertina") }
-  press_in_sight(tab, screen, ["Mermaid", "Pinch block 4", "Add a block", "Tuck the mint ticket"])
+  press_in_sight(tab, size, ["Mermaid", "Pinch block 4", "Add a block", "Tuck the mint ticket"])
   expect not is_puzzle or tally(tab) == "Moves 3 Par 9"
 }
 
@@ -127,14 +136,15 @@ test "in every window within the limits, the fullest posters can be read, with t
   for width in widths {
     for height in heights {
       if width < 568 and height < 553 { continue }
-      screen = hold_phone(tab, width, height)
+      size = (width, height)
+      resize_window(tab, size)
       for control in ["Puzzles", "Mermaid"] {
         tab.focus(control)
-        expect holds(screen, tab.bounding_box(control))
-        expect holds(screen, tab.bounding_box(css(".stage")))
+        expect holds(box_of(size), tab.bounding_box(control))
+        expect holds(box_of(size), tab.bounding_box(css(".stage")))
       }
 
-      expect_stage_in_sight(tab, screen)
+      expect_stage_in_sight(tab, size)
       expect_poster_readable(tab)
 
       // Any smaller, and one outfit would look much like another.
@@ -145,12 +155,11 @@ test "in every window within the limits, the fullest posters can be read, with t
 
 test "on a phone, a tap just beside a lit ribbon tucks the ticket, and doesn't pinch" {
   set_time_limit(120s)
-  tab = take_a_seat(has_touch_screen: true)
-  _ = hold_phone(tab, 390, 800)
+  tab = open_on_a_phone(upright_phone)
   press_each(tab, ["Tuck the gold ticket"])
-  tab.finger_down(css(".spotlight .block-4"), 15, 30)
+  tab.finger_down(block_number(4), 15, 30)
   tab.finger_up()
-  expect tab.texts(css(".whereabouts"))[0] == "Front of block 4, middle ribbon"
+  expect whereabouts(tab)[0] == "Front of block 4, middle ribbon"
 }
 
 // Presses Tab until the control has the focus, and then Enter.
@@ -180,7 +189,7 @@ test "a puzzle can be opened, solved and left with Tab and Enter alone" {
   for control in controls { key_in(tab, control) }
   expect headline(tab) == "Solved in 3"
   key_in(tab, "Next puzzle")
-  expect tab.texts(css(".billboard h2")) == ["The Borrowed Belt"]
+  expect poster_title(tab) == "The Borrowed Belt"
   key_in(tab, "Free play")
   expect tab.count(css(".billboard")) == 0 and tab.is_focused("Tip the top")
 }

@@ -1,23 +1,15 @@
 import test_tabs { BoundingBox, BrowserTab, css, wait }
 import ./audience {
-  Spot, center_of, click_at, headline, hold_phone, open_puzzle, pegs, press_each, take_a_seat,
-  tally, tap_at, touch, whereabouts,
+  Spot, between_presses, block_number, center_of, click_at, headline, open_on_a_phone, open_puzzle,
+  pegs, press_each, sideways_phone, take_a_seat, tally, tap_at, touch, upright_phone, whereabouts,
 }
 
 with test_tabs
 
-fn block_number(number: Int) -> Text { css(".spotlight .block-{number}") }
-
-fn phone_with_gold_under(ribbon: Str) -> BrowserTab {
-  tab = take_a_seat(has_touch_screen: true)
-  _ = hold_phone(tab, 844, 390)
-  press_each(tab, ["Tuck the gold ticket", ribbon])
-  tab
-}
-
 test "a tap on the middle of the top block tips it, and leaves its ticket (taps case 1)" {
   set_time_limit(120s)
-  tab = phone_with_gold_under("Block 1, left ribbon")
+  tab = open_on_a_phone(sideways_phone)
+  press_each(tab, ["Tuck the gold ticket", "Block 1, left ribbon"])
   tap_at(tab, center_of(tab, block_number(1)))
   wait(3s)
   expect whereabouts(tab)[0] == "Back of block 2, left ribbon"
@@ -26,7 +18,8 @@ test "a tap on the middle of the top block tips it, and leaves its ticket (taps 
 
 test "the top block can be dragged from its middle, beside a ticket (taps case 1)" {
   set_time_limit(120s)
-  tab = phone_with_gold_under("Block 1, right ribbon")
+  tab = open_on_a_phone(sideways_phone)
+  press_each(tab, ["Tuck the gold ticket", "Block 1, right ribbon"])
   middle = center_of(tab, block_number(1))
   touch(tab, middle)
   tab.finger_move(css("main"), middle.x, middle.y + 160.0)
@@ -38,9 +31,10 @@ test "the top block can be dragged from its middle, beside a ticket (taps case 1
 
 test "a tap on a lower block pinches it, and one on its ticket pulls that out (taps case 1)" {
   set_time_limit(120s)
-  tab = phone_with_gold_under("Block 3, left ribbon")
+  tab = open_on_a_phone(sideways_phone)
+  press_each(tab, ["Tuck the gold ticket", "Block 3, left ribbon"])
   tap_at(tab, center_of(tab, block_number(3)))
-  wait(600ms)
+  wait(between_presses)
   expect pegs(tab) == "3" and whereabouts(tab)[0] == "Front of block 3, left ribbon"
   tap_at(tab, center_of(tab, css(".spotlight .tucked")))
   expect pegs(tab) == "3" and whereabouts(tab)[0] == "In your pocket"
@@ -48,8 +42,7 @@ test "a tap on a lower block pinches it, and one on its ticket pulls that out (t
 
 test "a tap tips a tall ladder on an upright phone, and counts as a tip (taps case 2)" {
   set_time_limit(120s)
-  tab = take_a_seat(has_touch_screen: true)
-  _ = hold_phone(tab, 390, 800)
+  tab = open_on_a_phone(upright_phone)
   open_puzzle(tab, "A Tall Story")
   for _ in 0..3 { tab.click("Add a block") }
   press_each(tab, ["Tuck the gold ticket", "Block 1, right ribbon"])
@@ -66,7 +59,7 @@ test "a click on a pinched block's lit ribbon tucks, and one on its peg frees it
   wait(3s)  // The sway has to die down too.
   press_each(tab, ["Tuck the gold ticket"])
   click_at(tab, center_of(tab, "Block 3, right ribbon"))
-  wait(600ms)
+  wait(between_presses)
   expect whereabouts(tab)[0] == "Front of block 3, right ribbon"
   expect pegs(tab) == "3" and headline(tab) == "Holding 1 wave"
   click_at(tab, center_of(tab, css(".spotlight .first .peg")))
@@ -102,7 +95,7 @@ fn dress_block_three(tab: BrowserTab, is_mint_in_hand: Bool) {
   }
 
   if is_mint_in_hand and outcome(tab).mint != "In your hand" { tab.click("Tuck the mint ticket") }
-  wait(600ms)  // Any sooner, and the next press could be half of a double one.
+  wait(between_presses)
 }
 
 // What's drawn or lit on blocks 3 and 4, from the front to the back. The ladder has to be square to
@@ -154,8 +147,7 @@ fn telling_spots(all: [Zone]) -> List<Spot> {
 test "a press anywhere does what's drawn or lit under its center, and nothing beside the ladder" {
   set_time_limit(240s)
   (is_phone, is_mint_in_hand) = (each(true, false), each(false, true))
-  tab = take_a_seat(has_touch_screen: is_phone)
-  if is_phone { _ = hold_phone(tab, 844, 390) }
+  tab = if is_phone { open_on_a_phone(sideways_phone) } else { take_a_seat() }
   tab.type("Turn", "0")
   dress_block_three(tab, is_mint_in_hand)
   (dressed, all) = (outcome(tab), zones(tab, is_phone))

@@ -1,6 +1,7 @@
 import test_tabs { BrowserTab, css, wait }
 import ./audience {
-  change_scene, headline, open_puzzle, paintings, placement, press_each, take_a_seat, tally,
+  block_number, change_scene, desk, headline, next_outfit, open_puzzle, paintings, placement,
+  press_each, resize_window, sideways_phone, take_a_seat, tally, upright_phone, wardrobe_note,
   whereabouts,
 }
 
@@ -20,12 +21,6 @@ fn outfits(tab: BrowserTab) -> Text {
 
 fn has_opening_outfits(tab: BrowserTab) -> Bool { outfits(tab) == "ringmaster sorceress" }
 
-fn next_outfit(tab: BrowserTab) -> Text {
-  tab.texts(css(".wardrobe [aria-pressed=true]")).join(" ")
-}
-
-fn note(tab: BrowserTab) -> Text { tab.texts(css(".waiting")).join(" ") }
-
 fn hold_a_wave(tab: BrowserTab, number: Int) {
   tab.click("Pinch block {number}")
   tab.click("Tip the top")
@@ -35,8 +30,8 @@ fn hold_a_wave(tab: BrowserTab, number: Int) {
 
 // Drags the top block a third of the way over, and keeps a finger on it.
 fn hold_the_top(tab: BrowserTab) {
-  tab.finger_down(css(".spotlight .block-1"), 50, 30)
-  tab.finger_move(css(".spotlight .block-1"), 50, 80)
+  tab.finger_down(block_number(1), 50, 30)
+  tab.finger_move(block_number(1), 50, 80)
   wait(500ms)
 }
 
@@ -44,7 +39,7 @@ test "an outfit is painted on the back, and shows only after a tip" {
   tab = take_a_seat()
   tab.click("Mermaid")
   expect headline(tab) == "Presenting the Ringmaster" and tab.is_disabled("Ringmaster")
-  expect tab.texts(css(".wardrobe [aria-pressed=true]")) == ["Mermaid"]
+  expect next_outfit(tab) == "Mermaid"
   tab.click("Tip the top")
   wait(3s)
   expect headline(tab) == "Presenting the Mermaid" and tab.is_disabled("Mermaid")
@@ -60,11 +55,11 @@ test "a choice waits while a peg holds a wave, and goes on the back afterward" {
   tab.click("Mermaid")
   expect paintings(tab)[..5].join(" ") == "sorceress sorceress ringmaster ringmaster ringmaster"
   expect has_opening_outfits(tab) and next_outfit(tab) == "Mermaid"
-  expect note(tab) == "The Mermaid goes on once the ladder is at rest."
+  expect wardrobe_note(tab) == "The Mermaid goes on once the ladder is at rest."
   tab.click("Pinch block 3")
   wait(2s)
   expect headline(tab) == "Presenting the Sorceress" and outfits(tab) == "mermaid sorceress"
-  expect next_outfit(tab) == "Mermaid" and note(tab) == ""
+  expect next_outfit(tab) == "Mermaid" and wardrobe_note(tab) == ""
   tab.click("Tip the top")
   wait(3s)
   expect headline(tab) == "Presenting the Mermaid"
@@ -115,14 +110,14 @@ test "a waiting choice is dropped if that outfit ends up in front" {
   hold_a_wave(tab, 4)
   tab.click("Mermaid")
   tab.click("Ringmaster")
-  expect note(tab) == "The Ringmaster goes on once the ladder is at rest."
+  expect wardrobe_note(tab) == "The Ringmaster goes on once the ladder is at rest."
   tab.click("Tip the top")
   wait(1500ms)
   expect next_outfit(tab) == "On stage" and tab.is_disabled("Ringmaster")
   tab.click("Pinch block 4")
   wait(3s)
   expect headline(tab) == "Presenting the Ringmaster" and has_opening_outfits(tab)
-  expect next_outfit(tab) == "Sorceress" and note(tab) == ""
+  expect next_outfit(tab) == "Sorceress" and wardrobe_note(tab) == ""
 }
 
 test "a choice waits while a hand holds the top block part way over" {
@@ -144,7 +139,7 @@ test "at rest a choice goes on the back at once, even with a peg on or the ladde
   tab.click("Pinch block 3")
   tab.click("Mermaid")
   expect tab.count(css(".mirror .second image[href='/art/mermaid.svg']")) == 5
-  expect outfits(tab) == "ringmaster mermaid" and note(tab) == ""
+  expect outfits(tab) == "ringmaster mermaid" and wardrobe_note(tab) == ""
 }
 
 test "the outfit on stage can't be chosen, so it doesn't replace a waiting one" {
@@ -164,7 +159,7 @@ test "a waiting choice goes on when taking a block away leaves the ladder at res
   tab.click("Mermaid")
   expect has_opening_outfits(tab)
   tab.click("Remove a block")
-  expect outfits(tab) == "mermaid sorceress" and note(tab) == ""
+  expect outfits(tab) == "mermaid sorceress" and wardrobe_note(tab) == ""
 }
 
 test "one finger can choose an outfit while another holds the top block" {
@@ -195,7 +190,7 @@ test "a finger that slides off an outfit, or scrolls from one, doesn't choose it
   tab.finger_move("Harlequin", 20, -50)
   tab.finger_up()
   wait(1s)
-  expect has_opening_outfits(tab) and note(tab) == ""
+  expect has_opening_outfits(tab) and wardrobe_note(tab) == ""
   tab.tap("Harlequin")
   expect outfits(tab) == "ringmaster harlequin"
 }
@@ -204,7 +199,7 @@ test "a finger that slides off an outfit, or scrolls from one, doesn't choose it
 // which is the side that the mirror shows.
 fn expect_bill(tab: BrowserTab, on_stage: Outfit, next: Outfit) {
   expect headline(tab) == "Presenting the {on_stage.title}" and tab.is_disabled(on_stage.title)
-  expect next_outfit(tab) == next.title and note(tab) == ""
+  expect next_outfit(tab) == next.title and wardrobe_note(tab) == ""
   for painted in [on_stage, next] {
     expect tab.count(css(".mirror [href='/art/{painted.name}.svg']")) == 5
   }
@@ -262,9 +257,9 @@ test "switching off leaves both sides as they are (parade case 4)" {
 }
 
 fn drag_the_top(tab: BrowserTab, pixels: F64) {
-  tab.point_at(css(".spotlight .block-1"), 50, 30)
+  tab.point_at(block_number(1), 50, 30)
   tab.pointer_down()
-  tab.point_at(css(".spotlight .block-1"), 50, 30.0 + pixels)
+  tab.point_at(block_number(1), 50, 30.0 + pixels)
   wait(500ms)
   expect headline(tab) == "Quick change!"
   tab.pointer_up()
@@ -307,7 +302,7 @@ test "the parade's next outfit waits behind a peg, as a choice does" {
   tab = start_the_parade()
   hold_a_wave(tab, 3)
   expect has_opening_outfits(tab) and next_outfit(tab) == "Harlequin"
-  expect note(tab) == "The Harlequin goes on once the ladder is at rest."
+  expect wardrobe_note(tab) == "The Harlequin goes on once the ladder is at rest."
   tab.click("Pinch block 3")
   wait(2s)
   expect_bill(tab, :sorceress, :harlequin)
@@ -350,16 +345,15 @@ test "the parade's switch stays put if it's pressed behind the closed curtain" {
 
 test "the parade's switch is in sight, and its note pushes no control about" {
   set_time_limit(120s)
-  (width, height) = each((390, 800), (844, 390), (1280, 800))
+  size = each(upright_phone, sideways_phone, desk)
   tab = start_the_parade()
-  tab.resize(width, height)
-  wait(500ms)
+  resize_window(tab, size)
   switches = css("[role=switch]")
   at_rest = tab.bounding_boxes(switches)
-  expect at_rest[0].y + at_rest[0].height <= F64(height)
+  expect at_rest[0].y + at_rest[0].height <= F64(size.1)
   tab.press("t")
   wait(500ms)
-  expect note(tab) != "" and tab.bounding_boxes(switches) == at_rest
+  expect wardrobe_note(tab) != "" and tab.bounding_boxes(switches) == at_rest
 }
 
 test "in a puzzle, choosing the outfit that's on the back costs nothing (taps case 7)" {
@@ -379,7 +373,7 @@ test "in a puzzle, a choice counts only if another outfit was next (taps case 8)
 
   change_scene(tab, "Start again")
   press_each(tab, ["Pinch block 3", "Tip the top", "Ringmaster"])
-  expect tally(tab) == "Moves 2 Par 9" and note(tab) == ""
+  expect tally(tab) == "Moves 2 Par 9" and wardrobe_note(tab) == ""
   press_each(tab, ["Tip the top", "Pinch block 3"])
   wait(3s)
   expect headline(tab) == "Presenting the Ringmaster" and tally(tab) == "Moves 4 Par 9"
