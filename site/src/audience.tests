@@ -62,6 +62,56 @@ pub fn click_at(tab: BrowserTab, spot: Spot) {
   tab.pointer_up()
 }
 
+pub type Pointer = mouse | finger(Int)
+
+// A pointer that's down on the top block, and where it came down.
+pub data Grip { tab: BrowserTab, pointer: Pointer, start: Spot }
+
+// With no spot, this takes hold above and to the left of the block's center.
+pub fn grab_top(tab: BrowserTab, pointer: Pointer = :mouse, spot: Spot? = none) -> Grip {
+  box = tab.bounding_box(block_number(1))
+  aim = spot else Spot { x: box.x + 50.0, y: box.y + 30.0 }
+  start = Spot { x: aim.x.round(), y: aim.y.round() }  // Whole pixels make the angles exact.
+  (x, y) = (start.x - box.x, start.y - box.y)
+  match pointer {
+    :finger(finger) => tab.finger_down(block_number(1), x, y, finger: finger)
+    :mouse => {
+      tab.point_at(block_number(1), x, y)
+      tab.pointer_down()
+    }
+  }
+
+  Grip { tab, pointer, start }
+}
+
+// Moves to this many pixels below where it came down.
+pub fn Grip.slide(self, pixels: F64) {
+  page = @tab.bounding_box(css("main"))
+  (x, y) = (@start.x - page.x, @start.y + pixels - page.y)
+  match @pointer {
+    :finger(finger) => @tab.finger_move(css("main"), x, y, finger: finger)
+    :mouse => @tab.point_at(css("main"), x, y)
+  }
+}
+
+// Moves to where the block should be this far over. A half turn takes 150 pixels.
+pub fn Grip.turn(self, degrees: F64) { @slide(degrees * 150.0 / 180.0) }
+
+pub fn Grip.let_go(self) {
+  match @pointer {
+    :finger(finger) => @tab.finger_up(finger: finger)
+    :mouse => @tab.pointer_up()
+  }
+}
+
+// Drags the top block this far over, waits for it to catch up, and keeps hold of it.
+pub fn drag_top(tab: BrowserTab, degrees: F64, pointer: Pointer = :mouse) -> Grip {
+  grip = grab_top(tab, pointer: pointer)
+  grip.turn(degrees)
+  wait(500ms)
+  grip
+}
+
 pub fn headline(tab: BrowserTab) -> Text { tab.texts(css(".headline")).join("") }
 
 pub fn hint(tab: BrowserTab) -> Text { tab.texts(css(".hint")).join("") }

@@ -1,7 +1,7 @@
 import test_tabs { BrowserTab, css, wait }
 import ./audience {
-  art_in, block_number, change_scene, length, open_puzzle, paintings, press_each, take_a_seat,
-  tally, unmet, whereabouts,
+  art_in, change_scene, drag_top, length, open_puzzle, paintings, press_each, take_a_seat, tally,
+  unmet, whereabouts,
 }
 
 with test_tabs
@@ -45,12 +45,9 @@ test "looking and fiddling cost nothing, nor does a tip that has no room (case 5
   set_time_limit(120s)
   tab = take_a_seat()
   open_puzzle(tab, "The Concertina")
-  tab.point_at(block_number(1), 50, 30)
-  tab.pointer_down()
-  tab.point_at(block_number(1), 50, 80)
-  wait(500ms)
+  grip = drag_top(tab, 60.0)
   expect paintings(tab)[0] == "falling"
-  tab.pointer_up()
+  grip.let_go()
   wait(1s)
   press_each(tab, [
     "Slow motion",

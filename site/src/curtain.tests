@@ -1,7 +1,7 @@
 import test_tabs { css, wait }
 import ./audience {
-  block_count, block_number, change_scene, headline, is_curtain_closed, open_puzzle, paintings,
-  pegs, placement, press_each, take_a_seat, wardrobe_note, whereabouts,
+  block_count, block_number, center_of, change_scene, grab_top, headline, is_curtain_closed,
+  open_puzzle, paintings, pegs, placement, press_each, take_a_seat, wardrobe_note, whereabouts,
 }
 
 with test_tabs
@@ -77,15 +77,16 @@ test "the curtain ends a drag, and puts away a ticket in hand" {
   set_time_limit(120s)
   tab = take_a_seat(has_touch_screen: true)
   tab.click("Tuck the gold ticket")
-  tab.finger_down(block_number(1), 70, 5)
-  tab.finger_move(block_number(1), 70, 55)
+  between_lit_ribbons = center_of(tab, block_number(1))
+  grip = grab_top(tab, pointer: :finger(1), spot: between_lit_ribbons)
+  grip.turn(60.0)
   wait(500ms)
   expect paintings(tab)[0] == "falling"
   tab.press_in("Puzzles", "enter")
   tab.press_in("Half and Half", "enter")
   expect whereabouts(tab)[0] == "In your pocket"
   wait(1s)
-  tab.finger_move(block_number(1), 70, 200)
+  grip.turn(180.0)
   wait(500ms)
   expect paintings(tab)[0] == "ringmaster"
 

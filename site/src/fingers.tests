@@ -1,9 +1,5 @@
 import test_tabs { BoundingBox, BrowserTab, becomes_true, css, wait }
-import ./audience {
-  Spot, between_presses, block_number, center, center_of, headline, is_curtain_closed, length,
-  open_on_a_phone, open_puzzle, paintings, pegs, press_each, take_a_seat, tap_at, touch,
-  upright_phone, whereabouts,
-}
+import ./audience { Spot, between_presses, block_number, center, center_of, headline, is_curtain_closed, length, open_on_a_phone, open_puzzle, paintings, pegs, press_each, take_a_seat, tap_at, touch, upright_phone, whereabouts }
 
 with test_tabs
 

@@ -1,5 +1,7 @@
 import test_tabs { BrowserTab, css, wait }
-import ./audience { block_number, headline, placement, take_a_seat, whereabouts }
+import ./audience {
+  block_number, center_of, drag_top, grab_top, headline, placement, take_a_seat, whereabouts,
+}
 
 with test_tabs
 
@@ -18,12 +20,9 @@ test "a click tips the top block, and pinches or frees any other" {
 test "the top block follows a drag, and falls back if it's dropped early" {
   set_time_limit(120s)
   tab = take_a_seat()
-  tab.point_at(block_number(1), 50, 30)
-  tab.pointer_down()
-  tab.point_at(block_number(1), 50, 80)
-  wait(500ms)
+  grip = drag_top(tab, 60.0)
   expect placement(tab, 1).contains("rotateX(-60deg)")
-  tab.pointer_up()
+  grip.let_go()
   wait(1s)
   expect headline(tab) == "Presenting the Ringmaster"
 }
@@ -31,10 +30,10 @@ test "the top block follows a drag, and falls back if it's dropped early" {
 test "one finger can pinch while another drags, and an interrupted drag lets go" {
   set_time_limit(120s)
   tab = take_a_seat(has_touch_screen: true)
-  tab.finger_down(block_number(1), 50, 30)
+  grip = grab_top(tab, pointer: :finger(1))
   tab.finger_down(block_number(5), 50, 50, finger: 2)
   tab.finger_up(finger: 2)
-  tab.finger_move(block_number(1), 50, 130)
+  grip.turn(120.0)
   wait(2s)
   expect headline(tab) == "Quick change!"
   tab.cancel_touch()
@@ -47,12 +46,9 @@ test "a drag also tips the ladder back from its second face" {
   tab = take_a_seat()
   tab.click("Tip the top")
   wait(3500ms)
-  tab.point_at(block_number(1), 50, 30)
-  tab.pointer_down()
-  tab.point_at(block_number(1), 50, 130)
-  wait(500ms)
+  grip = drag_top(tab, 120.0)
   expect placement(tab, 1).contains("rotateX(-60deg)")
-  tab.pointer_up()
+  grip.let_go()
   wait(2s)
   expect headline(tab) == "Presenting the Ringmaster"
 }
@@ -62,13 +58,12 @@ test "a nudge doesn't throw back a top block that has landed since it was presse
   tab = take_a_seat()
   tab.click("Tip the top")
   wait(80ms)
-  tab.point_at(block_number(1), 50, 40)
-  tab.pointer_down()
+  grip = grab_top(tab)
   wait(2s)
   expect headline(tab) == "Presenting the Sorceress"
-  tab.point_at(block_number(1), 50, 50)
+  grip.turn(12.0)
   wait(400ms)
-  tab.pointer_up()
+  grip.let_go()
   wait(2s)
   expect headline(tab) == "Presenting the Sorceress"
 }
@@ -84,15 +79,13 @@ test "a drag turns the top block as far as the hand moves, from wherever the blo
   tab = take_a_seat()
 
   // The axle is the one place that the block covers at every angle.
-  (scene, top) = (tab.bounding_box(css(".scene")), tab.bounding_box(block_number(1)))
-  (x, y) = (top.x + top.width / 2.0 - scene.x, (top.y + top.height / 2.0 - scene.y).round())
+  axle = center_of(tab, block_number(1))
   tab.press("t")
   wait(until_press)
-  tab.point_at(css(".scene"), x, y)
-  tab.pointer_down()
+  grip = grab_top(tab, spot: axle)
   wait(until_drag)
   caught = top_degrees(tab)
-  tab.point_at(css(".scene"), x, y + 20.0)
+  grip.turn(24.0)
   wait(400ms)
   expect (top_degrees(tab) - caught).abs().is_near(24.0, 0.01)
 }
@@ -117,13 +110,11 @@ test "Find takes the top block out of a hand that's holding it" {
   tab = take_a_seat(has_touch_screen: true)
   tab.click("Tuck the gold ticket")
   tab.click("Block 1, left ribbon")
-  tab.finger_down(block_number(1), 50, 30)
-  tab.finger_move(block_number(1), 50, 130)
-  wait(500ms)
+  grip = drag_top(tab, 120.0, pointer: :finger(1))
   expect placement(tab, 1).contains("rotateX(-120deg)")
   tab.press_in("Find the gold ticket", "enter")
   wait(100ms)
-  tab.finger_up()
+  grip.let_go()
   wait(1s)
   expect headline(tab) == "Presenting the Ringmaster"
   expect tab.is_enabled("Pull out the gold ticket")
@@ -134,32 +125,30 @@ test "a finger that trembles on the top block doesn't undo a Find" {
   tab = take_a_seat(has_touch_screen: true)
   tab.click("Tuck the gold ticket")
   tab.click("Block 1, left ribbon")
-  tab.finger_down(block_number(1), 50, 30)
-  tab.finger_move(block_number(1), 50, 130)
-  wait(500ms)
+  grip = drag_top(tab, 120.0, pointer: :finger(1))
   tab.finger_down("Find the gold ticket", 20, 10, finger: 2)
   tab.finger_up(finger: 2)
-  tab.finger_move(block_number(1), 50, 131)
-  tab.finger_up()
+  grip.turn(121.0)
+  grip.let_go()
   wait(2500ms)
   expect whereabouts(tab)[0] == "Front of block 1, left ribbon"
 }
 
-// Each case is how far down the block the finger is when Find is pressed, and where it lifts.
+// Each case is how many degrees the finger has dragged when Find is pressed, and when it lifts.
 test "a Find ends with the ticket in front, whatever a finger that was on the top block does next" {
   set_time_limit(120s)
-  (at_find, at_lift) = each((30.0, 30.0), (30.0, 50.0), (80.0, 80.0), (80.0, 60.0), (130.0, 40.0))
+  (at_find, at_lift) = each((0.0, 0.0), (0.0, 24.0), (60.0, 60.0), (60.0, 36.0), (120.0, 12.0))
   tab = take_a_seat(has_touch_screen: true)
   tab.click("Tuck the gold ticket")
   tab.click("Block 1, left ribbon")
   tab.click("Tip the top")
   wait(2s)
-  tab.finger_down(block_number(1), 50, 30)
-  tab.finger_move(block_number(1), 50, at_find)
+  grip = grab_top(tab, pointer: :finger(1))
+  grip.turn(at_find)
   wait(200ms)
   tab.press_in("Find the gold ticket", "enter")
-  if at_lift != at_find { tab.finger_move(block_number(1), 50, at_lift) }
-  tab.finger_up()
+  if at_lift != at_find { grip.turn(at_lift) }
+  grip.let_go()
   wait(3s)
   expect headline(tab) == "Presenting the Ringmaster" and tab.is_enabled("Pull out the gold ticket")
 }
@@ -169,13 +158,12 @@ test "a new drag can interrupt a Find" {
   tab = take_a_seat(has_touch_screen: true)
   tab.click("Tuck the gold ticket")
   tab.click("Block 1, left ribbon")
-  tab.finger_down(block_number(1), 50, 30)
-  tab.finger_move(block_number(1), 50, 50)
+  grab_top(tab, pointer: :finger(1)).turn(24.0)
   wait(200ms)
   tab.press_in("Find the gold ticket", "enter")
-  tab.finger_down(block_number(1), 80, 30, finger: 2)
-  tab.finger_move(block_number(1), 80, 180, finger: 2)
-  tab.finger_up(finger: 2)
+  second = grab_top(tab, pointer: :finger(2), spot: center_of(tab, block_number(1)))
+  second.turn(180.0)
+  second.let_go()
   wait(3s)
   expect headline(tab) == "Presenting the Sorceress"
 }
@@ -183,10 +171,9 @@ test "a new drag can interrupt a Find" {
 test "a click that wobbles still tips the top block" {
   set_time_limit(120s)
   tab = take_a_seat()
-  tab.point_at(block_number(1), 50, 30)
-  tab.pointer_down()
-  tab.point_at(block_number(1), 50, 34)
-  tab.pointer_up()
+  grip = grab_top(tab)
+  grip.slide(4.0)
+  grip.let_go()
   wait(2500ms)
   expect headline(tab) == "Presenting the Sorceress"
 }
@@ -202,10 +189,7 @@ test "a right click neither tips nor pinches" {
 test "leaving the page in the middle of a drag lets go" {
   set_time_limit(120s)
   tab = take_a_seat()
-  tab.point_at(block_number(1), 50, 30)
-  tab.pointer_down()
-  tab.point_at(block_number(1), 50, 80)
-  wait(500ms)
+  _ = drag_top(tab, 60.0)
   expect headline(tab) == "Quick change!"
   tab.hide()
   tab.show()

@@ -1,9 +1,5 @@
 import test_tabs { BoundingBox, BrowserTab, css, wait }
-import ./audience {
-  WindowSize, between_presses, block_number, desk, headline, open_on_a_phone, open_puzzle,
-  poster_title, press_each, resize_window, sideways_phone, take_a_seat, tally, upright_phone,
-  whereabouts,
-}
+import ./audience { WindowSize, between_presses, block_number, desk, headline, open_on_a_phone, open_puzzle, poster_title, press_each, resize_window, sideways_phone, take_a_seat, tally, upright_phone, whereabouts }
 import ./puzzle { Puzzle }
 
 with test_tabs

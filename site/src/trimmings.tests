@@ -1,7 +1,8 @@
 import test_tabs { BoundingBox, BrowserTab, css, wait }
 import ./audience {
-  Spot, between_presses, block_number, center_of, click_at, headline, open_on_a_phone, open_puzzle,
-  pegs, press_each, sideways_phone, take_a_seat, tally, tap_at, touch, upright_phone, whereabouts,
+  Spot, between_presses, block_number, center_of, click_at, grab_top, headline, open_on_a_phone,
+  open_puzzle, pegs, press_each, sideways_phone, take_a_seat, tally, tap_at, upright_phone,
+  whereabouts,
 }
 
 with test_tabs
@@ -20,11 +21,10 @@ test "the top block can be dragged from its middle, beside a ticket (taps case 1
   set_time_limit(120s)
   tab = open_on_a_phone(sideways_phone)
   press_each(tab, ["Tuck the gold ticket", "Block 1, right ribbon"])
-  middle = center_of(tab, block_number(1))
-  touch(tab, middle)
-  tab.finger_move(css("main"), middle.x, middle.y + 160.0)
+  grip = grab_top(tab, pointer: :finger(1), spot: center_of(tab, block_number(1)))
+  grip.turn(192.0)  // This is a little further than the block can go.
   wait(500ms)
-  tab.finger_up()
+  grip.let_go()
   wait(3s)
   expect whereabouts(tab)[0] == "Back of block 2, right ribbon"
 }

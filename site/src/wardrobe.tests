@@ -1,6 +1,6 @@
 import test_tabs { BrowserTab, css, wait }
 import ./audience {
-  block_number, change_scene, desk, headline, next_outfit, open_puzzle, paintings, placement,
+  change_scene, desk, drag_top, headline, next_outfit, open_puzzle, paintings, placement,
   press_each, resize_window, sideways_phone, take_a_seat, tally, upright_phone, wardrobe_note,
   whereabouts,
 }
@@ -26,13 +26,6 @@ fn hold_a_wave(tab: BrowserTab, number: Int) {
   tab.click("Tip the top")
   wait(1500ms)
   expect headline(tab) == "Holding 1 wave"
-}
-
-// Drags the top block a third of the way over, and keeps a finger on it.
-fn hold_the_top(tab: BrowserTab) {
-  tab.finger_down(block_number(1), 50, 30)
-  tab.finger_move(block_number(1), 50, 80)
-  wait(500ms)
 }
 
 test "an outfit is painted on the back, and shows only after a tip" {
@@ -123,12 +116,12 @@ test "a waiting choice is dropped if that outfit ends up in front" {
 test "a choice waits while a hand holds the top block part way over" {
   set_time_limit(120s)
   tab = take_a_seat(has_touch_screen: true)
-  hold_the_top(tab)
+  grip = drag_top(tab, 60.0, pointer: :finger(1))
   tab.press_in("Harlequin", "enter")
   wait(200ms)
   expect placement(tab, 1).contains("rotateX(-60deg)")
   expect next_outfit(tab) == "Harlequin" and has_opening_outfits(tab)
-  tab.finger_up()
+  grip.let_go()
   wait(1s)
   expect headline(tab) == "Presenting the Ringmaster" and outfits(tab) == "ringmaster harlequin"
 }
@@ -165,11 +158,11 @@ test "a waiting choice goes on when taking a block away leaves the ladder at res
 test "one finger can choose an outfit while another holds the top block" {
   set_time_limit(120s)
   tab = take_a_seat(has_touch_screen: true)
-  hold_the_top(tab)
+  grip = drag_top(tab, 60.0, pointer: :finger(1))
   tab.finger_down("Harlequin", 20, 20, finger: 2)
   tab.finger_up(finger: 2)
   expect next_outfit(tab) == "Harlequin" and has_opening_outfits(tab)
-  tab.finger_up()
+  grip.let_go()
   wait(1s)
   expect headline(tab) == "Presenting the Ringmaster" and outfits(tab) == "ringmaster harlequin"
 }
@@ -177,14 +170,14 @@ test "one finger can choose an outfit while another holds the top block" {
 test "a finger that slides off an outfit, or scrolls from one, doesn't choose it" {
   set_time_limit(120s)
   tab = take_a_seat(has_touch_screen: true)
-  hold_the_top(tab)
+  grip = drag_top(tab, 60.0, pointer: :finger(1))
   for (x, y) in [(-40.0, 20.0), (120.0, 20.0), (20.0, -40.0), (20.0, 140.0)] {
     tab.finger_down("Harlequin", 20, 20, finger: 2)
     tab.finger_move("Harlequin", x, y, finger: 2)
     tab.finger_up(finger: 2)
   }
 
-  tab.finger_up()
+  grip.let_go()
   tab.resize(360, 700)
   tab.finger_down("Harlequin", 20, 10)
   tab.finger_move("Harlequin", 20, -50)
@@ -256,13 +249,10 @@ test "switching off leaves both sides as they are (parade case 4)" {
   expect_tip(tab, :mermaid, :harlequin)
 }
 
-fn drag_the_top(tab: BrowserTab, pixels: F64) {
-  tab.point_at(block_number(1), 50, 30)
-  tab.pointer_down()
-  tab.point_at(block_number(1), 50, 30.0 + pixels)
-  wait(500ms)
+fn drag_and_drop(tab: BrowserTab, degrees: F64) {
+  grip = drag_top(tab, degrees)
   expect headline(tab) == "Quick change!"
-  tab.pointer_up()
+  grip.let_go()
   wait(3s)
 }
 
@@ -270,11 +260,11 @@ test "a drag moves the parade on only if it goes over (parade case 5)" {
   set_time_limit(120s)
   tab = start_the_parade()
   tab.click("Mermaid")
-  drag_the_top(tab, 50.0)
+  drag_and_drop(tab, 60.0)
   expect_bill(tab, :ringmaster, :mermaid)
-  drag_the_top(tab, 150.0)
+  drag_and_drop(tab, 180.0)
   expect_bill(tab, :mermaid, :ringmaster)
-  drag_the_top(tab, 150.0)  // Without the parade, the Mermaid would be next now.
+  drag_and_drop(tab, 180.0)  // Without the parade, the Mermaid would be next now.
   expect_bill(tab, :ringmaster, :sorceress)
 }
 
