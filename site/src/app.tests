@@ -1,5 +1,8 @@
 import test_tabs { css, wait }
-import ./audience { change_scene, desk, headline, next_outfit, open_puzzle, paintings, placement, resize_window, take_a_seat }
+import ./audience {
+  change_scene, desk, headline, next_outfit, open_puzzle, paintings, placement, resize_window,
+  take_a_seat,
+}
 
 with test_tabs
 

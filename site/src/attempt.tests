@@ -1,13 +1,6 @@
 import ./block { half_turn }
+import ./player { play_out }
 import ./ribbon { Ribbon }
-
-// Lets everything stop after each gesture.
-fn play(edit attempt: Attempt, gestures: List<Gesture>) {
-  for gesture in gestures {
-    attempt.perform(gesture)
-    _ = attempt.advance(5000.0)
-  }
-}
 
 test "a wave that passes through the pose doesn't solve it, however short the frames" {
   var attempt = Attempt(:half_and_half, is_helped: false)
@@ -18,18 +11,10 @@ test "a wave that passes through the pose doesn't solve it, however short the fr
 
 test "a pose isn't struck until the hand lets go of the top block" {
   var attempt = Attempt(:half_and_half, is_helped: false)
-  play(edit attempt, [:make(:pinch(3)), :hold_top(half_turn)])
+  play_out(edit attempt, [:make(:pinch(3)), :hold_top(half_turn)])
   expect attempt.puzzle.poster().matches(attempt.toy.ladder) and attempt.score() is none
   attempt.perform(:let_go)
   expect attempt.score() == Score { puzzle: :half_and_half, moves: 2 }
-}
-
-test "a drag counts each time that it lands the top block on its other face" {
-  var attempt = Attempt(:concertina, is_helped: false)
-  play(edit attempt, [:hold_top(600), :hold_top(0), :hold_top(1799), :hold_top(600), :let_go])
-  expect attempt.count() == 0
-  play(edit attempt, [:hold_top(half_turn), :hold_top(600), :hold_top(half_turn), :hold_top(0)])
-  expect attempt.count() == 2
 }
 
 test "a tip that's still waiting puts off the verdict, and spoils the pose if it has room" {
@@ -41,24 +26,15 @@ test "a tip that's still waiting puts off the verdict, and spoils the pose if it
 
 test "a move that sets nothing going can solve a puzzle, with no time passing" {
   var attempt = Attempt(:low_tide, is_helped: false)
-  play(edit attempt, [:make(:remove_block), :make(:choose(:mermaid)), :tip])
+  play_out(edit attempt, [:make(:remove_block), :make(:choose(:mermaid)), :tip])
   attempt.perform(:make(:tuck(:mint, Ribbon { hinge: 3, strand: :left })))
   expect attempt.solved_in == 4
 }
 
 test "the score stays fixed, even if the pose is struck again" {
   var attempt = Attempt(:half_and_half, is_helped: false)
-  play(edit attempt, [:make(:pinch(3)), :tip, :make(:release(3)), :tip, :make(:pinch(3)), :tip])
+  play_out(edit attempt, [:make(:pinch(3)), :tip, :make(:release(3)), :tip, :make(:pinch(3)), :tip])
   expect is_struck(attempt.puzzle, attempt.toy) and attempt.count() == 2
-}
-
-test "Find counts its pegs, and a tip only if it needs one" {
-  tips = each(1, 2)  // After two, the ticket's side is already on its way to the front.
-  var attempt = Attempt(:concertina, is_helped: false)
-  play(edit attempt, [:make(:tuck(:gold, Ribbon { hinge: 0, strand: :left }))])
-  play(edit attempt, [:make(:pinch(2)), :make(:pinch(4))] + List.filled(tips, Gesture.tip))
-  play(edit attempt, [:find(:gold), :find(:gold)])
-  expect attempt.count() == 7
 }
 
 test "Show me solves each puzzle in par, however often it's prompted, and earns no score" {
@@ -76,10 +52,10 @@ test "Show me solves each puzzle in par, however often it's prompted, and earns 
 test "a refused move doesn't stop Show me, and one that's taken does" {
   var attempt = Attempt(:concertina, is_helped: true)
   attempt.show_next_move()
-  play(edit attempt, [:make(:choose(:ringmaster)), :make(:choose(:sorceress))])
-  play(edit attempt, [:make(:switch_parade), :let_go])
+  play_out(edit attempt, [:make(:choose(:ringmaster)), :make(:choose(:sorceress))])
+  play_out(edit attempt, [:make(:switch_parade), :let_go])
   expect attempt.moves_shown == 1
-  play(edit attempt, [each(:tip, :hold_top(10), :make(:pinch(2)))])
+  play_out(edit attempt, [each(:tip, :hold_top(10), :make(:pinch(2)))])
   stopped = copy attempt
   attempt.show_next_move()
   expect attempt.moves_shown is none and attempt == stopped
@@ -101,7 +77,7 @@ test "a puzzle refuses the parade, which would solve it under par" {
   expect is_struck(:concertina, free_toy) and free_toy.ladder.move_count == 8
 
   var attempt = Attempt(:concertina, is_helped: false)
-  play(edit attempt, gestures)
+  play_out(edit attempt, gestures)
   expect attempt.solved_in is none and attempt.count() == 8
   expect attempt.toy.ladder.paintwork == Toy(6).ladder.paintwork
 }

@@ -1,5 +1,6 @@
 // What someone in the audience can see, read back from the page for the page tests.
 import test_tabs { BoundingBox, BrowserTab, css, open_blank_tab, wait }
+import ./outfit { Outfit }
 
 // Sound needs Chromium, and tests there pay for every frame. So the page is muted, and gets fewer
 // frames than usual.
@@ -158,6 +159,30 @@ pub fn next_outfit(tab: BrowserTab) -> Text {
 // What the wardrobe says of an outfit that's waiting for rest.
 pub fn wardrobe_note(tab: BrowserTab) -> Text { tab.texts(css(".waiting")).join(" ") }
 
+// Every outfit that's on some block, on stage or in the mirror: the first faces, then the second.
+pub fn outfits(tab: BrowserTab) -> Text {
+  var found = List<Text>()
+  for face in ["first", "second"] {
+    for painted in Outfit.all {
+      if tab.count(css(".{face} [href='/art/{painted.name}.svg']")) > 0 { found.push(painted.name) }
+    }
+  }
+
+  found.join(" ")
+}
+
+pub fn has_opening_outfits(tab: BrowserTab) -> Bool { outfits(tab) == "ringmaster sorceress" }
+
+// Expects the ladder to be at rest in one outfit, with the other marked as next and on the back,
+// which is the side that the mirror shows.
+pub fn expect_bill(tab: BrowserTab, on_stage: Outfit, next: Outfit) {
+  expect headline(tab) == "Presenting the {on_stage.title}" and tab.is_disabled(on_stage.title)
+  expect next_outfit(tab) == next.title and wardrobe_note(tab) == ""
+  for painted in [on_stage, next] {
+    expect tab.count(css(".mirror [href='/art/{painted.name}.svg']")) == 5
+  }
+}
+
 pub fn is_curtain_closed(tab: BrowserTab) -> Bool { tab.count(css(".stage.closed")) == 1 }
 
 // Presses a button that changes the ladder, and waits for the curtain to open.
@@ -181,6 +206,13 @@ pub fn press_each(tab: BrowserTab, buttons: List<Text>) {
     tab.click(button)
     wait(if button == "Tip the top" { 3s } else { between_presses })
   }
+}
+
+pub fn hold_a_wave(tab: BrowserTab, number: Int) {
+  tab.click("Pinch block {number}")
+  tab.click("Tip the top")
+  wait(1500ms)
+  expect headline(tab) == "Holding 1 wave"
 }
 
 pub fn poster_title(tab: BrowserTab) -> Text { tab.texts(css(".billboard h2")).join("") }

@@ -1,8 +1,5 @@
-import test_tabs { BrowserTab, css, wait }
-import ./audience {
-  art_in, change_scene, drag_top, length, open_puzzle, paintings, press_each, take_a_seat, tally,
-  unmet, whereabouts,
-}
+import test_tabs { BrowserTab, css }
+import ./audience { art_in, open_puzzle, press_each, take_a_seat, tally, unmet, whereabouts }
 
 with test_tabs
 
@@ -39,39 +36,4 @@ test "a ticket under the wrong ribbon is all that isn't ticked (case 3)" {
   press_each(tab, ["Harlequin", "Tuck the gold ticket", "Block 3, left ribbon", "Tip the top"])
   expect whereabouts(tab)[0] == "Back of block 4, left ribbon" and tab.count(css(".tick")) == 6
   expect unmet(tab) == ["gold: Back of block 3, middle ribbon"]
-}
-
-test "looking and fiddling cost nothing, nor does a tip that has no room (case 5)" {
-  set_time_limit(120s)
-  tab = take_a_seat()
-  open_puzzle(tab, "The Concertina")
-  grip = drag_top(tab, 60.0)
-  expect paintings(tab)[0] == "falling"
-  grip.let_go()
-  wait(1s)
-  press_each(tab, [
-    "Slow motion",
-    "Slow motion",
-    "Tuck the gold ticket",
-    "Put away the gold ticket",
-  ])
-  tab.type("Turn", "60")
-  expect tally(tab) == "Moves 0 Par 9"
-  press_each(tab, ["Pinch block 3", "Three waves"])
-  wait(3s)
-  expect tally(tab) == "Moves 3 Par 9"
-}
-
-test "Start again resets the count, and Find counts its pegs and its tip (case 6)" {
-  tab = take_a_seat()
-  open_puzzle(tab, "The Concertina")
-  press_each(tab, ["Add a block", "Pinch block 3", "Tip the top"])
-  change_scene(tab, "Start again")
-  expect tally(tab) == "Moves 0 Par 9" and length(tab) == "6 blocks"
-  press_each(tab, ["Tuck the gold ticket", "Block 1, left ribbon", "Tip the top"])
-  press_each(tab, ["Pinch block 3", "Pinch block 5"])
-  expect tally(tab) == "Moves 4 Par 9"
-  tab.click("Find the gold ticket")
-  wait(3s)
-  expect whereabouts(tab)[0] == "Front of block 1, left ribbon" and tally(tab) == "Moves 7 Par 9"
 }

@@ -1,5 +1,10 @@
 import test_tabs { BoundingBox, BrowserTab, becomes_true, css, wait }
-import ./audience { Spot, between_presses, block_number, center, center_of, headline, is_curtain_closed, length, open_on_a_phone, open_puzzle, paintings, pegs, press_each, take_a_seat, tap_at, touch, upright_phone, whereabouts }
+import ./audience {
+  Spot, between_presses, block_number, center, center_of, drag_top, grab_top, has_opening_outfits,
+  headline, is_curtain_closed, length, next_outfit, open_on_a_phone, open_puzzle, outfits,
+  paintings, pegs, press_each, take_a_seat, tap_at, touch, upright_phone, wardrobe_note,
+  whereabouts,
+}
 
 with test_tabs
 
@@ -199,4 +204,51 @@ test "a double tap does the same with a finger resting as it does alone" {
   tickets = whereabouts(tab)
   expect "{pegs(tab)}; {tickets[0]}; {tickets[2]}; {length(tab)}" == expected
   expect (tab.count(css("dialog")) == 1) == (aim == :puzzle_button)
+}
+
+test "one finger can choose an outfit while another holds the top block" {
+  set_time_limit(120s)
+  tab = take_a_seat(has_touch_screen: true)
+  grip = drag_top(tab, 60.0, pointer: :finger(1))
+  tab.finger_down("Harlequin", 20, 20, finger: 2)
+  tab.finger_up(finger: 2)
+  expect next_outfit(tab) == "Harlequin" and has_opening_outfits(tab)
+  grip.let_go()
+  wait(1s)
+  expect headline(tab) == "Presenting the Ringmaster" and outfits(tab) == "ringmaster harlequin"
+}
+
+test "a finger that slides off an outfit, or scrolls from one, doesn't choose it" {
+  set_time_limit(120s)
+  tab = take_a_seat(has_touch_screen: true)
+  grip = drag_top(tab, 60.0, pointer: :finger(1))
+  for (x, y) in [(-40.0, 20.0), (120.0, 20.0), (20.0, -40.0), (20.0, 140.0)] {
+    tab.finger_down("Harlequin", 20, 20, finger: 2)
+    tab.finger_move("Harlequin", x, y, finger: 2)
+    tab.finger_up(finger: 2)
+  }
+
+  grip.let_go()
+  tab.resize(360, 700)
+  tab.finger_down("Harlequin", 20, 10)
+  tab.finger_move("Harlequin", 20, -50)
+  tab.finger_up()
+  wait(1s)
+  expect has_opening_outfits(tab) and wardrobe_note(tab) == ""
+  tab.tap("Harlequin")
+  expect outfits(tab) == "ringmaster harlequin"
+}
+
+test "one finger can pinch while another drags, and an interrupted drag lets go" {
+  set_time_limit(120s)
+  tab = take_a_seat(has_touch_screen: true)
+  grip = grab_top(tab, pointer: :finger(1))
+  tab.finger_down(block_number(5), 50, 50, finger: 2)
+  tab.finger_up(finger: 2)
+  grip.turn(120.0)
+  wait(2s)
+  expect headline(tab) == "Quick change!"
+  tab.cancel_touch()
+  wait(2s)
+  expect headline(tab) == "Holding 1 wave"
 }

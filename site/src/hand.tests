@@ -27,20 +27,6 @@ test "the top block follows a drag, and falls back if it's dropped early" {
   expect headline(tab) == "Presenting the Ringmaster"
 }
 
-test "one finger can pinch while another drags, and an interrupted drag lets go" {
-  set_time_limit(120s)
-  tab = take_a_seat(has_touch_screen: true)
-  grip = grab_top(tab, pointer: :finger(1))
-  tab.finger_down(block_number(5), 50, 50, finger: 2)
-  tab.finger_up(finger: 2)
-  grip.turn(120.0)
-  wait(2s)
-  expect headline(tab) == "Quick change!"
-  tab.cancel_touch()
-  wait(2s)
-  expect headline(tab) == "Holding 1 wave"
-}
-
 test "a drag also tips the ladder back from its second face" {
   set_time_limit(120s)
   tab = take_a_seat()

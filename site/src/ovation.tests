@@ -1,5 +1,8 @@
 import test_tabs { css }
-import ./audience { change_scene, concertina_in_nine, headline, hint, open_puzzle, poster_title, press_each, stars, take_a_seat, tally, unmet, whereabouts }
+import ./audience {
+  change_scene, concertina_in_nine, headline, hint, open_puzzle, poster_title, press_each, stars,
+  take_a_seat, tally, unmet, whereabouts,
+}
 
 with test_tabs
 

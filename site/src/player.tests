@@ -1,5 +1,8 @@
-// Everything that someone can do to the toy, as steps for the tests to generate.
-import ./block { Turn }
+// Everything that someone can do to the toy, as steps for the tests to generate or take by hand.
+import ./attempt { Attempt }
+import ./block { Turn, half_turn }
+import ./gesture { Gesture }
+import ./ladder { Ladder }
 import ./outfit { Outfit }
 import ./ribbon { Ribbon, Strand, Ticket }
 import ./toy { Toy }
@@ -42,5 +45,19 @@ pub fn play(edit toy: Toy, step: Play) {
       toy.tip()
       _ = toy.advance(900.0)
     }
+  }
+}
+
+// Turns one block right over, with no toy to time it.
+pub fn tumble(edit ladder: Ladder, at: Int) {
+  expect ladder.apply(:topple(at))
+  expect ladder.apply(:swing(at, half_turn))
+}
+
+// Lets everything stop after each gesture.
+pub fn play_out(edit attempt: Attempt, gestures: List<Gesture>) {
+  for gesture in gestures {
+    attempt.perform(gesture)
+    _ = attempt.advance(5000.0)
   }
 }

@@ -1,5 +1,8 @@
 import test_tabs { BrowserTab, becomes_true, css, wait }
-import ./audience { change_scene, concertina_in_nine, headline, hint, length, open_puzzle, press_each, stars, take_a_seat, tally, unmet, whereabouts }
+import ./audience {
+  change_scene, concertina_in_nine, headline, hint, length, open_puzzle, press_each, stars,
+  take_a_seat, tally, unmet, whereabouts,
+}
 import ./puzzle { Puzzle }
 
 with test_tabs

@@ -1,5 +1,7 @@
 import test_tabs { BrowserTab, becomes_true, css, open_tab, wait }
-import ./audience { change_scene, concertina_in_nine, headline, open_puzzle, press_each, take_a_seat }
+import ./audience {
+  change_scene, concertina_in_nine, headline, open_puzzle, press_each, take_a_seat,
+}
 
 with test_tabs
 

@@ -1,5 +1,9 @@
 import test_tabs { BoundingBox, BrowserTab, css, wait }
-import ./audience { WindowSize, between_presses, block_number, desk, headline, open_on_a_phone, open_puzzle, poster_title, press_each, resize_window, sideways_phone, take_a_seat, tally, upright_phone, whereabouts }
+import ./audience {
+  WindowSize, between_presses, block_number, desk, headline, open_on_a_phone, open_puzzle,
+  poster_title, press_each, resize_window, sideways_phone, take_a_seat, tally, upright_phone,
+  wardrobe_note, whereabouts,
+}
 import ./puzzle { Puzzle }
 
 with test_tabs
@@ -188,4 +192,18 @@ test "a puzzle can be opened, solved and left with Tab and Enter alone" {
   expect poster_title(tab) == "The Borrowed Belt"
   key_in(tab, "Free play")
   expect tab.count(css(".billboard")) == 0 and tab.is_focused("Tip the top")
+}
+
+test "the parade's switch is in sight, and its note pushes no control about" {
+  set_time_limit(120s)
+  size = each(upright_phone, sideways_phone, desk)
+  tab = take_a_seat()
+  tab.click("Costume parade")
+  resize_window(tab, size)
+  switches = css("[role=switch]")
+  at_rest = tab.bounding_boxes(switches)
+  expect at_rest[0].y + at_rest[0].height <= F64(size.1)
+  tab.press("t")
+  wait(500ms)
+  expect wardrobe_note(tab) != "" and tab.bounding_boxes(switches) == at_rest
 }

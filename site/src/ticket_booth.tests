@@ -1,5 +1,7 @@
 import test_tabs { BrowserTab, css, wait }
-import ./audience { change_scene, headline, hint, open_puzzle, press_each, take_a_seat, whereabouts }
+import ./audience {
+  change_scene, headline, hint, open_puzzle, press_each, take_a_seat, whereabouts,
+}
 
 with test_tabs
 
