@@ -1,7 +1,6 @@
 import test_tabs { css, wait }
 import ./audience {
-  change_scene, desk, headline, next_outfit, open_puzzle, paintings, placement, resize_window,
-  take_a_seat,
+  change_scene, headline, next_outfit, open_puzzle, paintings, placement, take_a_seat,
 }
 
 with test_tabs
@@ -59,22 +58,6 @@ test "hammering on the button sends four waves and no more" {
   for _ in 0..7 { tab.click("Tip the top") }
   wait(6s)
   expect headline(tab) == "Holding 4 waves" and tab.is_enabled("Tip the top")
-}
-
-test "the whole ladder fits on the stage, on a phone and on a desk" {
-  set_time_limit(120s)
-  tab = take_a_seat()
-  for key in ["r", "a"] {
-    for _ in 0..7 { tab.press(key) }
-    for size in [(360, 700), desk] {
-      resize_window(tab, size)
-      blocks = tab.bounding_boxes(css(".spotlight .block"))
-      last = blocks[blocks.size - 1]
-      expect blocks[0].y > tab.bounding_box(css(".stage")).y
-      expect last.y + last.height < tab.bounding_box(css(".apron")).y
-      expect not tab.overflows_horizontally(css("html"))
-    }
-  }
 }
 
 test "a reload starts afresh, and keeps only the sound setting" {

@@ -1,3 +1,4 @@
+// Touches that overlap or come close together: a second finger, and double taps.
 import test_tabs { BoundingBox, BrowserTab, becomes_true, css, wait }
 import ./audience {
   Spot, between_presses, block_number, center, center_of, drag_top, grab_top, has_opening_outfits,

@@ -1,21 +1,10 @@
-import test_tabs { BrowserTab, css, wait }
+// Drags of the top block.
+import test_tabs { BrowserTab, wait }
 import ./audience {
   block_number, center_of, drag_top, grab_top, headline, placement, take_a_seat, whereabouts,
 }
 
 with test_tabs
-
-test "a click tips the top block, and pinches or frees any other" {
-  set_time_limit(120s)
-  tab = take_a_seat()
-  tab.click(block_number(3))
-  tab.click(block_number(1))
-  wait(2s)
-  expect headline(tab) == "Holding 1 wave"
-  tab.click(block_number(3))
-  wait(2s)
-  expect headline(tab) == "Presenting the Sorceress"
-}
 
 test "the top block follows a drag, and falls back if it's dropped early" {
   set_time_limit(120s)
@@ -74,21 +63,6 @@ test "a drag turns the top block as far as the hand moves, from wherever the blo
   grip.turn(24.0)
   wait(400ms)
   expect (top_degrees(tab) - caught).abs().is_near(24.0, 0.01)
-}
-
-test "a real click on a ribbon or a ticket doesn't tip or pinch its block" {
-  set_time_limit(120s)
-  tab = take_a_seat()
-  for place in ["Block 1, right ribbon", "Block 4, middle ribbon"] {
-    tab.click("Tuck the mint ticket")
-    expect tab.bounding_box(place).width > 24.0  // Measuring also moves the test to Chromium.
-    tab.click(place)
-    tab.click(css(".spotlight .tucked"))
-  }
-
-  wait(200ms)
-  expect headline(tab) == "Presenting the Ringmaster"
-  expect tab.count(css(".peg")) == 0 and tab.count(css(".tucked")) == 0
 }
 
 test "Find takes the top block out of a hand that's holding it" {
@@ -162,14 +136,6 @@ test "a click that wobbles still tips the top block" {
   grip.let_go()
   wait(2500ms)
   expect headline(tab) == "Presenting the Sorceress"
-}
-
-test "a right click neither tips nor pinches" {
-  tab = take_a_seat()
-  tab.right_click(block_number(1))
-  tab.right_click(block_number(3))
-  wait(500ms)
-  expect headline(tab) == "Presenting the Ringmaster" and tab.count(css(".peg")) == 0
 }
 
 test "leaving the page in the middle of a drag lets go" {

@@ -1,5 +1,5 @@
-import test_tabs { css, wait }
-import ./audience { headline, length, take_a_seat, whereabouts }
+import test_tabs { BrowserTab, css, wait }
+import ./audience { headline, length, poster_title, take_a_seat, whereabouts }
 
 with test_tabs
 
@@ -63,4 +63,36 @@ test "no key flips a switch as it repeats" {
   }
 
   expect tab.texts(switches_on) == ["Costume parade", "Slow motion", "Sound"]
+}
+
+// Presses Tab until the control has the focus, and then Enter.
+fn key_in(tab: BrowserTab, control: Str) {
+  for _ in 0..60 {
+    if tab.is_focused(control) { break }
+    tab.press("tab")
+  }
+
+  expect tab.is_focused(control)
+  tab.press("enter")
+  wait(if control == "Tip the top" { 3s } else { 800ms })
+}
+
+test "a puzzle can be opened, solved and left with Tab and Enter alone" {
+  set_time_limit(120s)
+  tab = take_a_seat()
+  controls: List<Text> = [
+    "Puzzles",
+    "Now You See It",
+    "Harlequin",
+    "Tuck the gold ticket",
+    "Block 4, middle ribbon",
+    "Tip the top",
+  ]
+
+  for control in controls { key_in(tab, control) }
+  expect headline(tab) == "Solved in 3"
+  key_in(tab, "Next puzzle")
+  expect poster_title(tab) == "The Borrowed Belt"
+  key_in(tab, "Free play")
+  expect tab.count(css(".billboard")) == 0 and tab.is_focused("Tip the top")
 }

@@ -1,7 +1,7 @@
 import test_tabs { css }
 import ./audience {
   change_scene, concertina_in_nine, headline, hint, open_puzzle, poster_title, press_each, stars,
-  take_a_seat, tally, unmet, whereabouts,
+  take_a_seat, tally, unmet,
 }
 
 with test_tabs
@@ -56,12 +56,4 @@ test "The Concertina is solved in nine (case 4)" {
   open_puzzle(tab, "The Concertina")
   press_each(tab, concertina_in_nine)
   expect headline(tab) == "Solved in 9" and stars(tab) == 3 and unmet(tab).is_empty()
-}
-
-test "solving with a ticket in hand puts it away, and gives the score (taps case 7)" {
-  tab = take_a_seat()
-  open_puzzle(tab, "Half and Half")
-  press_each(tab, ["Sorceress", "Tuck the gold ticket", "Pinch block 4", "Tip the top"])
-  expect headline(tab) == "Solved in 2" and stars(tab) == 3
-  expect whereabouts(tab)[0] == "In your pocket" and tab.is_focused("Tip the top")
 }

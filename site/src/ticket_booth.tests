@@ -1,6 +1,6 @@
 import test_tabs { BrowserTab, css, wait }
 import ./audience {
-  change_scene, headline, hint, open_puzzle, press_each, take_a_seat, whereabouts,
+  change_scene, headline, hint, open_puzzle, press_each, stars, take_a_seat, whereabouts,
 }
 
 with test_tabs
@@ -181,4 +181,12 @@ test "a ticket can be picked up again once the puzzle is solved, and the next so
     expect whereabouts(tab)[2] == "In your hand"
     change_scene(tab, "Start again")
   }
+}
+
+test "solving with a ticket in hand puts it away, and gives the score (taps case 7)" {
+  tab = take_a_seat()
+  open_puzzle(tab, "Half and Half")
+  press_each(tab, ["Sorceress", "Tuck the gold ticket", "Pinch block 4", "Tip the top"])
+  expect headline(tab) == "Solved in 2" and stars(tab) == 3
+  expect whereabouts(tab)[0] == "In your pocket" and tab.is_focused("Tip the top")
 }

@@ -1,3 +1,4 @@
+// What a click or a tap on the ladder lands on.
 import test_tabs { BoundingBox, BrowserTab, css, wait }
 import ./audience {
   Spot, between_presses, block_number, center_of, click_at, grab_top, headline, open_on_a_phone,
@@ -6,6 +7,41 @@ import ./audience {
 }
 
 with test_tabs
+
+test "a click tips the top block, and pinches or frees any other" {
+  set_time_limit(120s)
+  tab = take_a_seat()
+  tab.click(block_number(3))
+  tab.click(block_number(1))
+  wait(2s)
+  expect headline(tab) == "Holding 1 wave"
+  tab.click(block_number(3))
+  wait(2s)
+  expect headline(tab) == "Presenting the Sorceress"
+}
+
+test "a right click neither tips nor pinches" {
+  tab = take_a_seat()
+  tab.right_click(block_number(1))
+  tab.right_click(block_number(3))
+  wait(500ms)
+  expect headline(tab) == "Presenting the Ringmaster" and tab.count(css(".peg")) == 0
+}
+
+test "a real click on a ribbon or a ticket doesn't tip or pinch its block" {
+  set_time_limit(120s)
+  tab = take_a_seat()
+  for place in ["Block 1, right ribbon", "Block 4, middle ribbon"] {
+    tab.click("Tuck the mint ticket")
+    expect tab.bounding_box(place).width > 24.0  // Measuring also moves the test to Chromium.
+    tab.click(place)
+    tab.click(css(".spotlight .tucked"))
+  }
+
+  wait(200ms)
+  expect headline(tab) == "Presenting the Ringmaster"
+  expect tab.count(css(".peg")) == 0 and tab.count(css(".tucked")) == 0
+}
 
 test "a tap on the middle of the top block tips it, and leaves its ticket (taps case 1)" {
   set_time_limit(120s)
@@ -64,6 +100,15 @@ test "a click on a pinched block's lit ribbon tucks, and one on its peg frees it
   expect pegs(tab) == "3" and headline(tab) == "Holding 1 wave"
   click_at(tab, center_of(tab, css(".spotlight .first .peg")))
   expect pegs(tab) == ""
+}
+
+test "on a phone, a tap just beside a lit ribbon tucks the ticket, and doesn't pinch" {
+  set_time_limit(120s)
+  tab = open_on_a_phone(upright_phone)
+  press_each(tab, ["Tuck the gold ticket"])
+  tab.finger_down(block_number(4), 15, 30)
+  tab.finger_up()
+  expect whereabouts(tab)[0] == "Front of block 4, middle ribbon"
 }
 
 // What a press leaves behind it.

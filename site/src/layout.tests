@@ -1,8 +1,8 @@
+// What fits, and what stays in sight, in windows of each size.
 import test_tabs { BoundingBox, BrowserTab, css, wait }
 import ./audience {
-  WindowSize, between_presses, block_number, desk, headline, open_on_a_phone, open_puzzle,
-  poster_title, press_each, resize_window, sideways_phone, take_a_seat, tally, upright_phone,
-  wardrobe_note, whereabouts,
+  WindowSize, between_presses, desk, headline, open_on_a_phone, open_puzzle, resize_window,
+  sideways_phone, take_a_seat, tally, upright_phone, wardrobe_note,
 }
 import ./puzzle { Puzzle }
 
@@ -40,6 +40,22 @@ fn press_in_sight(tab: BrowserTab, size: WindowSize, controls: List<Text>) {
     expect_stage_in_sight(tab, size)
     tab.tap(control)
     wait(between_presses)
+  }
+}
+
+test "the whole ladder fits on the stage, on a phone and on a desk" {
+  set_time_limit(120s)
+  tab = take_a_seat()
+  for key in ["r", "a"] {
+    for _ in 0..7 { tab.press(key) }
+    for size in [(360, 700), desk] {
+      resize_window(tab, size)
+      blocks = tab.bounding_boxes(css(".spotlight .block"))
+      last = blocks[blocks.size - 1]
+      expect blocks[0].y > tab.bounding_box(css(".stage")).y
+      expect last.y + last.height < tab.bounding_box(css(".apron")).y
+      expect not tab.overflows_horizontally(css("html"))
+    }
   }
 }
 
@@ -83,29 +99,23 @@ fn expect_poster_readable(tab: BrowserTab) {
   }
 }
 
-test "every poster has room for its picture and its words" {
-  set_time_limit(120s)
-  size = each(upright_phone, sideways_phone, desk)
-  tab = take_a_seat()
-  resize_window(tab, size)
-  for puzzle in Puzzle.all {
-    open_puzzle(tab, puzzle.title)
-    expect_stage_in_sight(tab, size)
-    expect_poster_readable(tab)
-    expect tab.bounding_box(css(".billboard .portrait")).height > 190.0
-  }
-}
+// Each window comes with the height that a poster's picture has to exceed there.
+const picture_heights: List<(WindowSize, F64)> = [
+  (desk, 190.0), (upright_phone, 190.0), (sideways_phone, 190.0), ((375, 553), 100.0),
+  ((360, 640), 100.0), ((800, 600), 100.0), ((740, 360), 100.0), ((667, 375), 100.0),
+  ((568, 320), 100.0),
+]
 
-test "no words of any poster overlap on a small screen (taps case 4)" {
+test "every poster has room for its picture and its words, from a desk to the smallest phone" {
   set_time_limit(240s)
   tab = take_a_seat()
   for puzzle in Puzzle.all {
     open_puzzle(tab, puzzle.title)
-    for (width, height) in [
-      (375, 553), (360, 640), (800, 600), (740, 360), (667, 375), (568, 320),
-    ] {
-      tab.resize(width, height)
+    for (size, picture_height) in picture_heights {
+      resize_window(tab, size)
+      expect_stage_in_sight(tab, size)
       expect_poster_readable(tab)
+      expect tab.bounding_box(css(".billboard .portrait")).height > picture_height
       if puzzle != :grand_finale { continue }
       expect tab.texts(css(".runs .wording"))
         == ["1 and 2 Harlequin", "3 to 5 Mermaid", "6 Harlequin", "7 and 8 Mermaid"]
@@ -151,47 +161,6 @@ test "in every window within the limits, the fullest posters can be read, with t
       expect tab.bounding_boxes(css(".billboard .panel")).all(panel => panel.height >= 20.0)
     }
   }
-}
-
-test "on a phone, a tap just beside a lit ribbon tucks the ticket, and doesn't pinch" {
-  set_time_limit(120s)
-  tab = open_on_a_phone(upright_phone)
-  press_each(tab, ["Tuck the gold ticket"])
-  tab.finger_down(block_number(4), 15, 30)
-  tab.finger_up()
-  expect whereabouts(tab)[0] == "Front of block 4, middle ribbon"
-}
-
-// Presses Tab until the control has the focus, and then Enter.
-fn key_in(tab: BrowserTab, control: Str) {
-  for _ in 0..60 {
-    if tab.is_focused(control) { break }
-    tab.press("tab")
-  }
-
-  expect tab.is_focused(control)
-  tab.press("enter")
-  wait(if control == "Tip the top" { 3s } else { 800ms })
-}
-
-test "a puzzle can be opened, solved and left with Tab and Enter alone" {
-  set_time_limit(120s)
-  tab = take_a_seat()
-  controls: List<Text> = [
-    "Puzzles",
-    "Now You See It",
-    "Harlequin",
-    "Tuck the gold ticket",
-    "Block 4, middle ribbon",
-    "Tip the top",
-  ]
-
-  for control in controls { key_in(tab, control) }
-  expect headline(tab) == "Solved in 3"
-  key_in(tab, "Next puzzle")
-  expect poster_title(tab) == "The Borrowed Belt"
-  key_in(tab, "Free play")
-  expect tab.count(css(".billboard")) == 0 and tab.is_focused("Tip the top")
 }
 
 test "the parade's switch is in sight, and its note pushes no control about" {
