@@ -60,7 +60,7 @@ test "hammering on the button sends four waves and no more" {
   expect headline(tab) == "Holding 4 waves" and tab.is_enabled("Tip the top")
 }
 
-test "a reload starts afresh, and keeps only the sound setting" {
+test "a reload starts free play afresh, and leaves the sound as it was set" {
   set_time_limit(120s)
   tab = take_a_seat()
   opening = tab.screen()

@@ -30,7 +30,7 @@ test "each block that matches is ticked in the picture, even if its run doesn't"
   expect tab.count(css(".tick")) == 4 and tab.count(css(".tick-2, .tick-3")) == 0
 }
 
-test "a ticket under the wrong ribbon is all that isn't ticked (case 3)" {
+test "a ticket under the wrong ribbon is all that isn't ticked" {
   tab = take_a_seat()
   open_puzzle(tab, "Now You See It")
   press_each(tab, ["Harlequin", "Tuck the gold ticket", "Block 3, left ribbon", "Tip the top"])

@@ -75,7 +75,7 @@ test "Find counts its pegs, and a tip only if it needs one" {
   expect attempt.count() == 7
 }
 
-test "looking and fiddling cost nothing, nor does a tip that has no room (case 5)" with test_tabs {
+test "looking and fiddling cost nothing, nor does a tip that has no room" with test_tabs {
   set_time_limit(120s)
   tab = take_a_seat()
   open_puzzle(tab, "The Concertina")
@@ -96,7 +96,7 @@ test "looking and fiddling cost nothing, nor does a tip that has no room (case 5
   expect tally(tab) == "Moves 3 Par 9"
 }
 
-test "Start again resets the count, and Find counts its pegs and its tip (case 6)" with test_tabs {
+test "Start again resets the count, and Find counts its pegs and its tip" with test_tabs {
   tab = take_a_seat()
   open_puzzle(tab, "The Concertina")
   press_each(tab, ["Add a block", "Pinch block 3", "Tip the top"])
@@ -110,8 +110,7 @@ test "Start again resets the count, and Find counts its pegs and its tip (case 6
   expect whereabouts(tab)[0] == "Front of block 1, left ribbon" and tally(tab) == "Moves 7 Par 9"
 }
 
-test "in a puzzle, choosing the outfit that's on the back costs nothing (taps case 7)"
-    with test_tabs {
+test "in a puzzle, choosing the outfit that's on the back costs nothing" with test_tabs {
   tab = take_a_seat()
   open_puzzle(tab, "Half and Half")
   press_each(tab, ["Sorceress"])
@@ -119,7 +118,7 @@ test "in a puzzle, choosing the outfit that's on the back costs nothing (taps ca
   expect_bill(tab, :ringmaster, :sorceress)
 }
 
-test "in a puzzle, a choice counts only if another outfit was next (taps case 8)" with test_tabs {
+test "in a puzzle, a choice counts only if another outfit was next" with test_tabs {
   set_time_limit(120s)
   tab = take_a_seat()
   open_puzzle(tab, "The Concertina")

@@ -6,7 +6,7 @@ import ./audience {
 
 with test_tabs
 
-test "the free-play ladder waits with its peg, wave, choice and ticket (case 8)" {
+test "the free-play ladder waits with its peg, wave, choice and ticket" {
   tab = take_a_seat()
   press_each(tab, ["Add a block", "Add a block", "Tuck the mint ticket", "Block 1, right ribbon"])
   press_each(tab, ["Pinch block 5", "Tip the top", "Mermaid"])

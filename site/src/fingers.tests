@@ -80,7 +80,7 @@ test "two fingers that zoom the page press neither of the buttons under them" {
   expect tab.screen() == opening
 }
 
-test "a tap on a button still counts if another finger takes a peg off meanwhile (taps case 6)" {
+test "a tap on a button still counts if another finger takes a peg off meanwhile" {
   set_time_limit(120s)
   tab = open_on_a_phone(upright_phone)
   press_each(tab, ["Pinch block 4"])
@@ -91,7 +91,7 @@ test "a tap on a button still counts if another finger takes a peg off meanwhile
   expect pegs(tab) == "" and paintings(tab).join(" ") == "sorceress ".repeat(5) + "props-second"
 }
 
-test "a double tap on a lit ribbon leaves the ticket tucked, with a finger resting (taps case 6)" {
+test "a double tap on a lit ribbon leaves the ticket tucked, with a finger resting" {
   set_time_limit(120s)
   tab = open_on_a_phone(upright_phone)
   press_each(tab, ["Tuck the gold ticket"])

@@ -123,7 +123,7 @@ test "every poster has room for its picture and its words, from a desk to the sm
   }
 }
 
-test "on a small phone on its side, the ladder is in sight at each press (taps case 5)" {
+test "on a small phone on its side, the ladder is in sight at each press" {
   set_time_limit(120s)
   is_puzzle = each(false, true)
   size = (568, 320)

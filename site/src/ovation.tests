@@ -6,7 +6,7 @@ import ./audience {
 
 with test_tabs
 
-test "par earns three stars and an ovation, and the next puzzle is offered (case 1)" {
+test "par earns three stars and an ovation, and the next puzzle is offered" {
   tab = take_a_seat()
   open_puzzle(tab, "Half and Half")
   press_each(tab, ["Pinch block 4"])
@@ -19,7 +19,7 @@ test "par earns three stars and an ovation, and the next puzzle is offered (case
   expect stars(tab) == 0 and tab.count(css(".ovation")) == 0 and tab.is_focused("Tip the top")
 }
 
-test "a wave that passes through the pose doesn't solve it, and two over earns two stars (case 2)" {
+test "a wave that passes through the pose doesn't solve it, and two over earns two stars" {
   tab = take_a_seat()
   open_puzzle(tab, "Half and Half")
   press_each(tab, ["Tip the top"])
@@ -40,7 +40,7 @@ test "three over earns one star, and the score is fixed while play goes on" {
   expect headline(tab) == "Solved in 5" and stars(tab) == 1
 }
 
-test "Now You See It is solved in three, but not with the wrong ribbon (case 3)" {
+test "a pose is solved only if its ticket is under the poster's ribbon" {
   (ribbon, outcome) = each(
     ("Block 4, middle ribbon", "Solved in 3"),
     ("Block 3, left ribbon", "Presenting the Harlequin"),
@@ -51,7 +51,7 @@ test "Now You See It is solved in three, but not with the wrong ribbon (case 3)"
   expect headline(tab) == outcome
 }
 
-test "The Concertina is solved in nine (case 4)" {
+test "a pose with two folds and a ticket shut in one can be solved in par" {
   tab = take_a_seat()
   open_puzzle(tab, "The Concertina")
   press_each(tab, concertina_in_nine)

@@ -164,7 +164,9 @@ fn act_out(edit toy: Toy, deed: Deed) {
   settle(edit toy)
 }
 
-test "the parade does as the ticket says" (deeds: List<Deed>) {
+test "the parade puts the following outfit next after each tip, until a choice replaces it" (
+  deeds: List<Deed>,
+) {
   order: List<Outfit> = [:ringmaster, :sorceress, :harlequin, :mermaid]
   var toy = Toy(5)
   expect toy.apply(:tuck(:gold, Ribbon { hinge: 0, strand: :left }))
@@ -202,8 +204,7 @@ fn start_the_parade() -> BrowserTab {
   tab
 }
 
-test "the parade brings on the whole wardrobe, and goes round again (parade case 1)"
-    with test_tabs {
+test "the parade brings on the whole wardrobe, and goes round again" with test_tabs {
   set_time_limit(120s)
   tab = start_the_parade()
   expect_bill(tab, :ringmaster, :sorceress)
@@ -214,16 +215,14 @@ test "the parade brings on the whole wardrobe, and goes round again (parade case
   expect_tip(tab, :sorceress, :harlequin)
 }
 
-test "switching on changes the next outfit without waiting for a tip (parade case 2)"
-    with test_tabs {
+test "switching on changes the next outfit without waiting for a tip" with test_tabs {
   tab = take_a_seat()
   expect_tip(tab, :sorceress, :ringmaster)
   tab.press("p")
   expect_bill(tab, :sorceress, :harlequin)
 }
 
-test "a choice takes the parade's place, and the parade goes on from it (parade case 3)"
-    with test_tabs {
+test "a choice takes the parade's place, and the parade goes on from it" with test_tabs {
   tab = start_the_parade()
   tab.click("Mermaid")
   wait(5s)
@@ -233,7 +232,7 @@ test "a choice takes the parade's place, and the parade goes on from it (parade 
   expect_tip(tab, :sorceress, :harlequin)
 }
 
-test "switching off leaves both sides as they are (parade case 4)" with test_tabs {
+test "switching off leaves both sides as they are" with test_tabs {
   set_time_limit(120s)
   tab = start_the_parade()
   press_each(tab, ["Tip the top", "Tip the top", "Costume parade"])
@@ -250,7 +249,7 @@ fn drag_and_drop(tab: BrowserTab, degrees: F64) {
   wait(3s)
 }
 
-test "a drag moves the parade on only if it goes over (parade case 5)" with test_tabs {
+test "a drag moves the parade on only if it goes over" with test_tabs {
   set_time_limit(120s)
   tab = start_the_parade()
   tab.click("Mermaid")
@@ -262,7 +261,7 @@ test "a drag moves the parade on only if it goes over (parade case 5)" with test
   expect_bill(tab, :ringmaster, :sorceress)
 }
 
-test "Find's tip moves the parade on (parade case 6)" with test_tabs {
+test "Find's tip moves the parade on" with test_tabs {
   tab = start_the_parade()
   press_each(tab, ["Tuck the gold ticket", "Block 1, left ribbon"])
   expect_tip(tab, :sorceress, :harlequin)
@@ -273,7 +272,7 @@ test "Find's tip moves the parade on (parade case 6)" with test_tabs {
   expect whereabouts(tab)[0] == "Front of block 1, left ribbon"
 }
 
-test "a reload switches the parade off (parade case 7)" with test_tabs {
+test "a reload switches the parade off" with test_tabs {
   tab = start_the_parade()
   expect_tip(tab, :sorceress, :harlequin)
   tab.reload()

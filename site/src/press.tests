@@ -43,7 +43,7 @@ test "a real click on a ribbon or a ticket doesn't tip or pinch its block" {
   expect tab.count(css(".peg")) == 0 and tab.count(css(".tucked")) == 0
 }
 
-test "a tap on the middle of the top block tips it, and leaves its ticket (taps case 1)" {
+test "a tap on the middle of the top block tips it, and leaves its ticket" {
   set_time_limit(120s)
   tab = open_on_a_phone(sideways_phone)
   press_each(tab, ["Tuck the gold ticket", "Block 1, left ribbon"])
@@ -53,7 +53,7 @@ test "a tap on the middle of the top block tips it, and leaves its ticket (taps 
   expect headline(tab) == "Presenting the Sorceress"
 }
 
-test "the top block can be dragged from its middle, beside a ticket (taps case 1)" {
+test "the top block can be dragged from its middle, beside a ticket" {
   set_time_limit(120s)
   tab = open_on_a_phone(sideways_phone)
   press_each(tab, ["Tuck the gold ticket", "Block 1, right ribbon"])
@@ -65,7 +65,7 @@ test "the top block can be dragged from its middle, beside a ticket (taps case 1
   expect whereabouts(tab)[0] == "Back of block 2, right ribbon"
 }
 
-test "a tap on a lower block pinches it, and one on its ticket pulls that out (taps case 1)" {
+test "a tap on a lower block pinches it, and one on its ticket pulls that out" {
   set_time_limit(120s)
   tab = open_on_a_phone(sideways_phone)
   press_each(tab, ["Tuck the gold ticket", "Block 3, left ribbon"])
@@ -76,7 +76,7 @@ test "a tap on a lower block pinches it, and one on its ticket pulls that out (t
   expect pegs(tab) == "3" and whereabouts(tab)[0] == "In your pocket"
 }
 
-test "a tap tips a tall ladder on an upright phone, and counts as a tip (taps case 2)" {
+test "a tap tips a tall ladder on an upright phone, and counts as a tip" {
   set_time_limit(120s)
   tab = open_on_a_phone(upright_phone)
   open_puzzle(tab, "A Tall Story")
@@ -88,7 +88,7 @@ test "a tap tips a tall ladder on an upright phone, and counts as a tip (taps ca
   expect headline(tab) == "Presenting the Sorceress" and tally(tab) == "Moves 5 Par 11"
 }
 
-test "a click on a pinched block's lit ribbon tucks, and one on its peg frees it (taps case 3)" {
+test "a click on a pinched block's lit ribbon tucks, and one on its peg frees it" {
   set_time_limit(120s)
   tab = take_a_seat()
   press_each(tab, ["Pinch block 3", "Tip the top"])

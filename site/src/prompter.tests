@@ -29,7 +29,7 @@ fn watch(tab: BrowserTab) -> List<Text> {
   named
 }
 
-test "Show me starts again, names and plays nine moves, and earns nothing (case 7)" {
+test "Show me starts again, names and plays each move of a par solution, and earns nothing" {
   set_time_limit(120s)
   tab = ask_to_be_shown("The Concertina")
   expect tally(tab) == "Moves 0 Par 9" and tab.count(css(".peg")) == 0
@@ -54,7 +54,7 @@ test "every puzzle's moves are all named, even a last one that takes no time" {
   }
 }
 
-test "a move of the visitor's own stops it, and finishing from there earns nothing (case 7)" {
+test "a move of the visitor's own stops Show me, and finishing from there earns nothing" {
   tab = ask_to_be_shown("The Concertina")
   expect becomes_true(3s, () => headline(tab) == "1 of 9: Add a block")
   tab.click("Harlequin")
@@ -65,7 +65,7 @@ test "a move of the visitor's own stops it, and finishing from there earns nothi
   expect headline(tab) == "That's the pose" and stars(tab) == 0
 }
 
-test "looking closer or picking up a ticket doesn't stop it" {
+test "looking closer or picking up a ticket doesn't stop Show me" {
   tab = ask_to_be_shown("Now You See It")
   for button in ["Slow motion", "Tuck the gold ticket", "Slow motion"] { tab.click(button) }
   expect becomes_true(5s, () => headline(tab) == "2 of 3: Tuck the gold ticket")
@@ -75,7 +75,7 @@ test "looking closer or picking up a ticket doesn't stop it" {
   expect headline(tab) == "That's the pose"
 }
 
-test "it doesn't follow the visitor to another ladder" {
+test "Show me doesn't follow the visitor to another ladder" {
   tab = ask_to_be_shown("A Tall Story")
   wait(2s)
   expect length(tab) == "7 blocks"

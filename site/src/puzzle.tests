@@ -15,7 +15,7 @@ test "each solution strikes its pose in par, and no sooner" {
   }
 }
 
-test "there are at least ten, in order of par, and three or more have a par of 8 or more" {
+test "there are at least ten puzzles, in order of par, and at least three have a par of 8 or more" {
   pars = Puzzle.all.map(puzzle => puzzle.par)
   expect pars.size >= 10 and pars == pars.sorted() and pars.count(par => par >= 8) >= 3
 }

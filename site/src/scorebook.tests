@@ -29,7 +29,7 @@ fn second_tab() -> BrowserTab {
   tab
 }
 
-test "a best outlasts a reload, which opens in free play, and a worse score (cases 1 and 2)" {
+test "a best outlasts a reload and a worse score, and the reload opens in free play" {
   tab = take_a_seat()
   expect listed(tab, :half_and_half) == "Par 2"
   solve_half_and_half(tab)
@@ -60,7 +60,7 @@ test "striking a pose in free play, or in another puzzle, earns nothing" {
   expect listed(tab, :half_and_half) == "Par 2" and tab.stored_keys(:local) == ["sound"]
 }
 
-test "Show me leaves no best, whoever finishes, until the visitor starts again (case 7)" {
+test "Show me leaves no best, whoever finishes, until the visitor starts again" {
   set_time_limit(120s)
   tab = take_a_seat()
   open_puzzle(tab, "The Concertina")

@@ -183,7 +183,7 @@ test "a ticket can be picked up again once the puzzle is solved, and the next so
   }
 }
 
-test "solving with a ticket in hand puts it away, and gives the score (taps case 7)" {
+test "solving with a ticket in hand puts it away, and gives the score" {
   tab = take_a_seat()
   open_puzzle(tab, "Half and Half")
   press_each(tab, ["Sorceress", "Tuck the gold ticket", "Pinch block 4", "Tip the top"])
