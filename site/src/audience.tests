@@ -95,7 +95,8 @@ pub fn Grip.slide(self, pixels: F64) {
   }
 }
 
-// Moves to where the block should be this far over. A half turn takes 150 pixels.
+// Moves down to where the block should be this far over, or up if that's negative. A half turn
+// takes 150 pixels.
 pub fn Grip.turn(self, degrees: F64) { @slide(degrees * 150.0 / 180.0) }
 
 pub fn Grip.let_go(self) {

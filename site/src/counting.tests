@@ -140,3 +140,15 @@ test "in a puzzle, a choice counts only if another outfit was next" with test_ta
   expect_bill(tab, :sorceress, :ringmaster)
   expect tally(tab) == "Moves 5 Par 9"
 }
+
+test "a replaced choice stays counted, and a dropped one stops counting at rest" with test_tabs {
+  tab = take_a_seat()
+  open_puzzle(tab, "The Concertina")
+  press_each(tab, ["Pinch block 4", "Tip the top", "Mermaid", "Ringmaster", "Tip the top"])
+  expect tally(tab) == "Moves 5 Par 9"
+  press_each(tab, ["Pinch block 4"])
+  expect headline(tab) == "2 waves at once!" and tally(tab) == "Moves 6 Par 9"
+  wait(3s)
+  expect tally(tab) == "Moves 5 Par 9"
+  expect_bill(tab, :ringmaster, :sorceress)
+}

@@ -1,10 +1,16 @@
 // Drags of the top block.
 import test_tabs { BrowserTab, wait }
 import ./audience {
-  block_number, center_of, drag_top, grab_top, headline, placement, take_a_seat, whereabouts,
+  block_number, center_of, drag_top, grab_top, headline, open_puzzle, placement, take_a_seat, tally,
+  whereabouts,
 }
 
 with test_tabs
+
+fn top_degrees(tab: BrowserTab) -> F64 {
+  angle = placement(tab, 1).cut_text("rotateX(").1?.cut('d').0.to_float()
+  (angle else panic("a block's style has its angle")).abs()
+}
 
 test "the top block follows a drag, and falls back if it's dropped early" {
   set_time_limit(120s)
@@ -14,6 +20,31 @@ test "the top block follows a drag, and falls back if it's dropped early" {
   grip.let_go()
   wait(1s)
   expect headline(tab) == "Presenting the Ringmaster"
+}
+
+test "a drag upward turns the top block too, and tips it if it's let go past half way" {
+  set_time_limit(120s)
+  tab = take_a_seat()
+  for (degrees, outfit) in [(60.0, "Ringmaster"), (96.0, "Sorceress")] {
+    grip = grab_top(tab, spot: center_of(tab, block_number(1)))
+    grip.turn(-degrees)
+    wait(500ms)
+    expect top_degrees(tab).is_near(degrees, 0.01)
+    grip.let_go()
+    wait(3s)
+    expect headline(tab) == "Presenting the {outfit}"
+  }
+}
+
+test "a tip during a drag is ignored, and isn't counted" {
+  set_time_limit(120s)
+  tab = take_a_seat()
+  open_puzzle(tab, "The Concertina")
+  grip = drag_top(tab, 60.0)
+  for key in ["t", "w"] { tab.press(key) }
+  grip.let_go()
+  wait(5s)
+  expect headline(tab) == "Presenting the Ringmaster" and tally(tab) == "Moves 0 Par 9"
 }
 
 test "a drag also tips the ladder back from its second face" {
@@ -41,11 +72,6 @@ test "a nudge doesn't throw back a top block that has landed since it was presse
   grip.let_go()
   wait(2s)
   expect headline(tab) == "Presenting the Sorceress"
-}
-
-fn top_degrees(tab: BrowserTab) -> F64 {
-  angle = placement(tab, 1).cut_text("rotateX(").1?.cut('d').0.to_float()
-  (angle else panic("a block's style has its angle")).abs()
 }
 
 test "a drag turns the top block as far as the hand moves, from wherever the block has got to" {

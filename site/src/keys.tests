@@ -1,4 +1,4 @@
-import test_tabs { BrowserTab, css, wait }
+import test_tabs { BrowserTab, becomes_true, css, wait }
 import ./audience { headline, length, poster_title, take_a_seat, whereabouts }
 
 with test_tabs
@@ -42,12 +42,28 @@ test "the help opens and closes" {
   expect not tab.is_visible("Send three waves")
 }
 
+fn hold_key(tab: BrowserTab, key: Str, repeats: Int) {
+  tab.key_down(key)
+  for _ in 0..repeats { tab.key_repeat(key) }
+  tab.key_up(key)
+}
+
 test "S turns slow motion on, even if it's held a little too long" {
   tab = take_a_seat()
-  tab.key_down("s")
-  tab.key_repeat("s")
-  tab.key_up("s")
+  hold_key(tab, "s", 1)
   expect tab.is_checked("Slow motion")
+}
+
+test "a key that's held goes on adding, removing or tipping" {
+  tab = take_a_seat()
+  hold_key(tab, "a", 3)
+  expect length(tab) == "10 blocks"
+  hold_key(tab, "r", 9)
+  expect length(tab) == "5 blocks"
+  hold_key(tab, "t", 1)
+  expect becomes_true(3s, () => headline(tab) == "2 waves at once!")
+  wait(3s)
+  expect headline(tab) == "Presenting the Ringmaster"
 }
 
 test "no key flips a switch as it repeats" {

@@ -57,3 +57,19 @@ test "a pose with two folds and a ticket shut in one can be solved in par" {
   press_each(tab, concertina_in_nine)
   expect headline(tab) == "Solved in 9" and stars(tab) == 3 and unmet(tab).is_empty()
 }
+
+test "the first puzzle is offered after the last" {
+  set_time_limit(120s)
+  tab = take_a_seat()
+  open_puzzle(tab, "The Grand Finale")
+  press_each(tab, [
+    "Add a block", "Add a block", "Tuck the gold ticket", "Block 1, left ribbon",
+    "Tuck the mint ticket", "Block 7, right ribbon", "Mermaid", "Tip the top", "Harlequin",
+    "Tuck the rose ticket", "Block 6, middle ribbon", "Pinch block 7", "Tip the top", "Tip the top",
+    "Pinch block 3", "Tip the top",
+  ])
+  expect headline(tab) == "Solved in 13" and stars(tab) == 3
+  expect hint(tab) == "That's par! Next on the bill: Half and Half."
+  change_scene(tab, "Next puzzle")
+  expect poster_title(tab) == "Half and Half" and tally(tab) == "Moves 0 Par 2"
+}

@@ -291,6 +291,22 @@ test "the parade's next outfit waits behind a peg, as a choice does" with test_t
   expect_bill(tab, :sorceress, :harlequin)
 }
 
+test "switching on replaces a waiting choice, and switching off forgets the parade's"
+    with test_tabs {
+  tab = take_a_seat()
+  hold_a_wave(tab, 3)
+  press_each(tab, ["Ringmaster"])  // Unlike a puzzle, free play takes the one that's already next.
+  expect wardrobe_note(tab) == "The Ringmaster goes on once the ladder is at rest."
+  press_each(tab, ["Mermaid"])
+  tab.press("p")
+  expect wardrobe_note(tab) == "The Harlequin goes on once the ladder is at rest."
+  tab.press("p")
+  expect wardrobe_note(tab) == ""
+  tab.click("Pinch block 3")
+  wait(3s)
+  expect_bill(tab, :sorceress, :ringmaster)
+}
+
 test "three waves at once take the parade one outfit on" with test_tabs {
   tab = start_the_parade()
   tab.click("Three waves")

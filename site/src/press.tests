@@ -43,6 +43,16 @@ test "a real click on a ribbon or a ticket doesn't tip or pinch its block" {
   expect tab.count(css(".peg")) == 0 and tab.count(css(".tucked")) == 0
 }
 
+test "a double click on a tucked ticket pulls it out, and then pinches its block" {
+  set_time_limit(120s)
+  tab = take_a_seat()
+  open_puzzle(tab, "The Concertina")
+  press_each(tab, ["Tuck the gold ticket", "Block 3, left ribbon"])
+  tab.double_click(css(".spotlight .tucked"))
+  expect whereabouts(tab)[0] == "In your pocket" and pegs(tab) == "3"
+  expect tally(tab) == "Moves 3 Par 9"
+}
+
 test "a tap on the middle of the top block tips it, and leaves its ticket" {
   set_time_limit(120s)
   tab = open_on_a_phone(sideways_phone)

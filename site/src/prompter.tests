@@ -43,6 +43,18 @@ test "Show me starts again, names and plays each move of a par solution, and ear
   expect stars(tab) == 0 and tab.count(css(".ovation")) == 0
 }
 
+test "Show me first says how many moves it will make, and then what each one does" {
+  tab = take_a_seat()
+  open_puzzle(tab, "Low Tide")
+  change_scene(tab, "Show me")
+  expect headline(tab) == "Watch closely: 4 moves"
+  expect hint(tab) == "A move of your own stops the lesson."
+  wait(1500ms)
+  expect headline(tab) == "1 of 4: Remove a block" and hint(tab) == "That leaves 5."
+  wait(1500ms)
+  expect headline(tab) == "2 of 4: Choose the Mermaid" and hint(tab) == "It's painted on the back."
+}
+
 test "every puzzle's moves are all named, even a last one that takes no time" {
   set_time_limit(240s)
   tab = take_a_seat()
