@@ -1,6 +1,7 @@
 // One go at a puzzle, by the visitor or by Show me.
 import ./gesture { Gesture }
-import ./puzzle { Puzzle, opening_length }
+import ./ladder { opening_length }
+import ./puzzle { Puzzle }
 import ./toy { Toy, can_fall }
 
 // Only an attempt can make a score.

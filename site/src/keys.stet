@@ -28,9 +28,9 @@ pub fn press(event: KeyEvent) {
   match cue {
     :tip => show.tip()
     :flurry => show.send_three_waves()
-    :add => show.attempt(:add_block)
-    :remove => show.attempt(:remove_block)
-    :parade => show.attempt(:switch_parade)
+    :add => show.make_move(:add_block)
+    :remove => show.make_move(:remove_block)
+    :parade => show.make_move(:switch_parade)
     :slow => show.toggle_slow_motion()
     :mute => clatter.toggle()
     :put_away => ticket_booth.put_away()

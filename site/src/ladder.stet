@@ -9,6 +9,9 @@ import ./ribbon { Ribbon, Strand, Ticket }
 pub const fewest_blocks = 5
 pub const most_blocks = 12
 
+// Free play and every puzzle start with this many blocks.
+pub const opening_length = 6
+
 pub type Length = Int where fewest_blocks <= it <= most_blocks
 
 // `at` is a block's position, which counts from 0 at the top.

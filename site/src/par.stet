@@ -2,8 +2,8 @@
 // A ladder's blocks, pegs, tickets and outfits have each cost a move, and so has each turn of its
 // top block. The waves that it holds tell how many of those there must have been.
 import ./block { Face }
-import ./ladder { Ladder, Move }
-import ./puzzle { Puzzle, opening_length }
+import ./ladder { Ladder, Move, opening_length }
+import ./puzzle { Puzzle }
 import ./settling { after_move }
 import ./toy { can_fall }
 

@@ -43,7 +43,7 @@ view Length() {
       class="icon"
       aria-label="Remove a block"
       aria-disabled={not @can_remove}
-      on.click={show.attempt(:remove_block)}
+      on.click={show.make_move(:remove_block)}
     >
       <Icon name={icons.minus}/>
     </button>
@@ -52,7 +52,7 @@ view Length() {
       class="icon"
       aria-label="Add a block"
       aria-disabled={not show.ladder.allows(:add_block)}
-      on.click={show.attempt(:add_block)}
+      on.click={show.make_move(:add_block)}
     >
       <Icon name={icons.plus}/>
     </button>

@@ -4,9 +4,6 @@ import ./ladder { Move }
 import ./poster { Poster }
 import ./ribbon { Ribbon }
 
-// Free play and every puzzle start with this many blocks.
-pub const opening_length = 6
-
 pub table Puzzle   | title: Str          | par: Int {
   half_and_half    | "Half and Half"     | 2
   role_reversal    | "Role Reversal"     | 3

@@ -60,10 +60,10 @@ pub fn let_go() { @house.perform(:let_go) }
 pub fn find(ticket: Ticket) { @house.perform(:find(ticket)) }
 
 // Does nothing if the rules refuse the move.
-pub fn attempt(move: Move) { @house.perform(:make(move)) }
+pub fn make_move(move: Move) { @house.perform(:make(move)) }
 
 pub fn toggle_pinch(at: Int) {
-  attempt(if @ladder.is_pinched(at) { :release(at) } else { :pinch(at) })
+  make_move(if @ladder.is_pinched(at) { :release(at) } else { :pinch(at) })
 }
 
 pub fn toggle_slow_motion() { @is_slow = not @is_slow }

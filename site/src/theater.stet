@@ -3,7 +3,8 @@
 import ./attempt { Attempt, carries_on }
 import ./bests { Bests, is_noted }
 import ./gesture { Gesture }
-import ./puzzle { Puzzle, opening_length }
+import ./ladder { opening_length }
+import ./puzzle { Puzzle }
 import ./toy { Toy }
 
 pub type Bill = free_play | puzzle(Puzzle) | show_me(Puzzle)

@@ -32,7 +32,7 @@ task put_away_on_solving {
 }
 
 pub fn tuck(ticket: Ticket, ribbon: Ribbon) {
-  show.attempt(:tuck(ticket, ribbon))
+  show.make_move(:tuck(ticket, ribbon))
   if not show.ladder.tucked.has(ticket) { return }
   @in_hand = none
 
@@ -57,7 +57,7 @@ fn run(errand: Errand, ticket: Ticket) {
   match errand {
     :pick_up => pick_up(ticket)
     :put_away => put_away()
-    :pull => show.attempt(:pull(ticket))
+    :pull => show.make_move(:pull(ticket))
     :find => {
       hand.open_hand()
       show.find(ticket)

@@ -11,7 +11,7 @@ pub view Strap(ribbon: Ribbon, is_in_reach: Bool) {
         aria-label="Take the {ticket.name} ticket"
         disabled={not is_in_reach or not show.ladder.allows(:pull(ticket))}
         tabindex="-1"
-        on.click={show.attempt(:pull(ticket))}
+        on.click={show.make_move(:pull(ticket))}
       >
         <Stub ticket={ticket}/>
       </button>

@@ -16,7 +16,7 @@ pub view Wardrobe() {
         aria-label={choice.title}
         aria-pressed={@next == choice}
         aria-disabled={is_worn}
-        on.click={show.attempt(:choose(choice))}
+        on.click={show.make_move(:choose(choice))}
       >
         <img src="/art/{choice.name}.svg" alt=""/>
         if is_worn { "On stage" } else { {choice.title} }
@@ -30,7 +30,7 @@ pub view Wardrobe() {
         role="switch"
         checked={show.ladder.is_parading()}
         disabled={not @can_parade}
-        on.change={show.attempt(:switch_parade)}
+        on.change={show.make_move(:switch_parade)}
       />
       "Costume parade"
     </label>
