@@ -21,8 +21,8 @@ pub type Attempt {
   claim if is_struck(@puzzle, @toy) { @solved_in is not none }
   // Show me never plays in an attempt that could earn a score.
   claim @is_helped or @moves_shown is none
-  // The parade's outfits cost no move, so with them a puzzle could be solved under par.
-  claim @toy.ladder.parade == :barred
+  // It's played by a puzzle's rules, which is what par.stet's proof counts on.
+  claim @toy.ladder.is_puzzle
 
 pub fn Attempt.new(puzzle: Puzzle, is_helped: Bool) -> Attempt {
   claim result.puzzle == puzzle and result.is_helped == is_helped and result.solved_in is none

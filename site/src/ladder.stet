@@ -29,17 +29,18 @@ pub type Move =
   | switch_parade
 
 // While the costume parade is on, it's `due` to paint the back from a tip or a switching on until
-// the ladder is at rest, and is otherwise `ready`. In a puzzle it's `barred`, and can't be switched
-// on.
-pub type Parade = barred | off | ready | due
+// the ladder is at rest, and is otherwise `ready`.
+pub type Parade = off | ready | due
 
 pub type Ladder {
+  // A puzzle's ladder has no parade, and refuses the outfit that's already next.
+  pub readonly is_puzzle: Bool,
   pub readonly blocks: List<Block>,
   pub readonly tucked: Map<Ticket, Ribbon>,
   pub readonly paintwork: Paintwork = Paintwork(),
   // An outfit that has been chosen, and can't be painted on until the ladder is at rest.
   pub readonly waiting: Outfit? = none,
-  pub readonly parade: Parade,
+  pub readonly parade: Parade = :off,
   // The face that the top block last landed on.
   pub readonly top_face: Face = :first,
   // What a puzzle is scored by. It's kept here so that no way of making a move can miss it.
@@ -62,20 +63,18 @@ pub type Ladder {
   }
   // No choice is left waiting at rest, and nor is the parade.
   claim if @is_at_rest() { @waiting is none and @parade != :due }
+  // The parade's outfits cost no move, so with them a puzzle could be solved under par.
+  claim if @is_puzzle { not @is_parading() }
   // The top block never reaches its other face unnoticed.
   claim not @blocks[0].shows(@top_face.other())
 
 pub fn Ladder.new(length: Length, is_puzzle: Bool = false) -> Ladder {
   claim result.blocks.size == length and result.is_at_rest() and result.tucked.is_empty()
   claim result.move_count == 0
-  claim not result.is_parading() and result.allows(:switch_parade) != is_puzzle
-  claim result.is_puzzle() == is_puzzle
+  claim not result.is_parading()
+  claim result.is_puzzle == is_puzzle
 
-  Ladder {
-    blocks: List.filled_by(length, at => Block(at + 1, :first)),
-    tucked: Map(),
-    parade: if is_puzzle { :barred } else { :off },
-  }
+  Ladder { is_puzzle, blocks: List.filled_by(length, at => Block(at + 1, :first)), tucked: Map() }
 }
 
 pub fn Ladder.top(self) -> Block { @blocks[0] }
@@ -114,8 +113,6 @@ pub fn Ladder.outfit_to_paint(self) -> Outfit? {
 }
 
 pub fn Ladder.is_parading(self) -> Bool { @parade is :ready | :due }
-
-pub fn Ladder.is_puzzle(self) -> Bool { @parade == :barred }
 
 // The position of the block that a ribbon lies along now.
 pub fn Ladder.block_under(self, ribbon: Ribbon) -> Int { ribbon.block(@hinge(ribbon.hinge).edge()) }
@@ -161,8 +158,8 @@ pub fn Ladder.allows(self, move: Move) -> Bool {
     :tuck(ticket, ribbon) => not @tucked.has(ticket) and @is_in_view(ribbon) and @is_vacant(ribbon)
     :pull(ticket) => @tucked.get(ticket) is some(ribbon) and @is_in_view(ribbon)
     :choose(choice) =>
-      choice != @outfit_on_stage() and not (@is_puzzle() and choice == @next_outfit())
-    :switch_parade => @parade != :barred
+      choice != @outfit_on_stage() and not (@is_puzzle and choice == @next_outfit())
+    :switch_parade => not @is_puzzle
   }
 }
 
@@ -249,22 +246,21 @@ pub fn Ladder.apply(edit self, move: Move) -> Bool {
   spec next = (old @waiting) else (old @paintwork).outfit(was[0].goal.other())
   claim if move is :choose(choice) {
     result
-        == (choice != (old @paintwork).outfit(@top().goal)
-          and not (@is_puzzle() and choice == next))
+        == (choice != (old @paintwork).outfit(@top().goal) and not (@is_puzzle and choice == next))
       and @blocks == old @blocks
   }
 
   // Only its switch starts or stops the parade, and that moves no block.
   claim (@is_parading() != (old self).is_parading()) == (move is :switch_parade and result)
-  claim (@parade == :barred) == (old @parade == :barred)
-  claim if move is :switch_parade { result == (@parade != :barred) and @blocks == old @blocks }
+  claim @is_puzzle == old @is_puzzle
+  claim if move is :switch_parade { result == not @is_puzzle and @blocks == old @blocks }
 
   // The latest choice waits until the ladder is at rest, unless the parade is switched on first.
   // Then it goes on the back, unless that outfit is on the front. Failing that, a parade that's due
   // paints the outfit that follows the one on stage.
   spec latest = match move {
     :choose(choice) if result => some(choice)
-    :switch_parade if old @parade == :off => none
+    :switch_parade if result and old @parade == :off => none
     else => old @waiting
   }
 
@@ -301,7 +297,7 @@ pub fn Ladder.apply(edit self, move: Move) -> Bool {
   }
 
   // In a puzzle, no move is counted unless it changes something that the player can see.
-  claim if @is_puzzle() and @move_count > old @move_count {
+  claim if @is_puzzle and @move_count > old @move_count {
     @blocks != old @blocks
       or (any ticket: Ticket { @tucked.get(ticket) != (old @tucked).get(ticket) })
       or @next_outfit() != (old self).next_outfit()

@@ -16,7 +16,7 @@ pub fn replay(moves: [Move]) -> Ladder {
   var ladder = Ladder(opening_length, is_puzzle: true)
   var turnovers = List.filled(opening_length, 0)
   for done, move in moves {
-    invariant ladder.parade == :barred
+    invariant ladder.is_puzzle
     invariant is_history_of(ladder, turnovers) and turnovers.all(count => count <= done)
     invariant least_cost(ladder, turnovers[0]) <= ladder.move_count <= done
 
@@ -35,10 +35,10 @@ pub fn replay(moves: [Move]) -> Ladder {
 }
 
 fn take_move(edit ladder: Ladder, edit turnovers: List<Int>, move: Move, done: Size) {
-  proved require ladder.parade == :barred
+  proved require ladder.is_puzzle
   proved require is_history_of(ladder, turnovers) and turnovers.all(count => count <= done)
   proved require least_cost(ladder, turnovers[0]) <= ladder.move_count <= done
-  claim ladder.parade == :barred
+  claim ladder.is_puzzle
   claim is_history_of(ladder, turnovers) and turnovers.all(count => count <= done + 1)
   claim least_cost(ladder, turnovers[0]) <= ladder.move_count <= done + 1
 

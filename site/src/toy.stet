@@ -57,12 +57,12 @@ spec fn top_landings(landed: [Int]) -> Int { landed.count(at => at == 0) }
 pub spec fn Toy.work(self) -> Int { work_left(@ladder) + @tips_waiting * work_of_a_tip(@ladder) }
 
 // Whether two ladders have the same number of blocks, the same tickets under the same ribbons, and
-// the parade's switch set the same way.
+// the parade's switch set the same way, and are both for a puzzle or both for free play.
 spec fn have_same_parts(one: Ladder, other: Ladder) -> Bool {
   one.blocks.size == other.blocks.size
     and every ticket: Ticket { one.tucked.get(ticket) == other.tucked.get(ticket) }
     and one.is_parading() == other.is_parading()
-    and one.allows(:switch_parade) == other.allows(:switch_parade)
+    and one.is_puzzle == other.is_puzzle
 }
 
 spec fn have_same_pegs(one: Ladder, other: Ladder) -> Bool {

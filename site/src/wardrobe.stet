@@ -6,7 +6,7 @@ import ./show
 pub view Wardrobe() {
   live on_stage = show.ladder.outfit_on_stage()
   live next = show.ladder.next_outfit()
-  live can_parade = show.ladder.allows(:switch_parade)
+  live is_puzzle = show.ladder.is_puzzle
 
   <div class="wardrobe">
     for choice in Outfit.all {
@@ -29,7 +29,7 @@ pub view Wardrobe() {
         type="checkbox"
         role="switch"
         checked={show.ladder.is_parading()}
-        disabled={not @can_parade}
+        disabled={@is_puzzle}
         on.change={show.make_move(:switch_parade)}
       />
       "Costume parade"
@@ -38,7 +38,7 @@ pub view Wardrobe() {
       <small class="waiting" role="status">
         "The {choice.title} goes on once the ladder is at rest."
       </small>
-    } else if not @can_parade {
+    } else if @is_puzzle {
       <small>"For free play only."</small>
     }
   </div>
