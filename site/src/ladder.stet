@@ -4,6 +4,7 @@ import ./block { Block, Face, Turn }
 import ./hinge { Hinge, inner_face }
 import ./outfit { Outfit, Paintwork }
 import ./ribbon { Ribbon, Strand, Ticket }
+import ./rulebook { Step }
 
 // The performer is five blocks tall, and there are paintings for seven more.
 pub const fewest_blocks = 5
@@ -168,140 +169,37 @@ pub fn Ladder.apply(edit self, move: Move) -> Bool {
   claim result == (old self).allows(move)
   claim if not result { identical(self, old self) }
   claim never panics
-
-  // A block can be added up to twelve, and removed down to five unless a ticket would go with it.
-  spec was = old @blocks
-  spec last = was.size - 1
-  claim if move is :add_block { result == (was.size < 12) }
-  claim if move is :remove_block {
-    result == (was.size > 5 and every _, ribbon in old @tucked { ribbon.hinge + 1 != last })
-  }
-
-  // Blocks come and go only by hand, one at a time, at the foot of the ladder.
-  claim match move {
-    :add_block if result => @blocks.size == was.size + 1 and @blocks[..was.size] == was
-    :remove_block if result => @blocks == was[..last]
-    else => @blocks.size == was.size
-  }
-
-  // A new block is free and still, and its hinge isn't folded. It starts no wave, but one that's
-  // turning the block above goes on to it.
-  claim if @blocks.size > was.size {
-    not @blocks[was.size].is_pinched
-      and not @blocks[was.size].is_turning()
-      and not @hinge(last).is_folded()
-      and @hinge(last).has_wave() == was[last].is_turning()
-  }
-
-  // A block turns only by its own swing, and no further than that takes it.
-  claim every at in 0..min(@blocks.size, was.size) {
-    (@blocks[at].turn - was[at].turn).abs() == match move {
-      :swing(moved, amount) if result and moved == at => min(amount, was[at].turn_left())
-      else => 0
-    }
-  }
-
-  // A hinge switches edges only when its two blocks are folded flat together.
-  claim every at in 0..min(@hinge_count(), old @hinge_count()) {
-    if @hinge(at).edge() != (old self).hinge(at).edge() {
-      (old self).hinge(at).is_folded() and @hinge(at).is_folded()
-    }
-  }
-
-  // A pinched block doesn't turn.
-  claim every at in 0..min(@blocks.size, old @blocks.size) {
-    if (old @blocks)[at].is_pinched { @blocks[at].turn == (old @blocks)[at].turn }
-  }
-
-  // Pegs go on and come off only by hand.
-  claim every at in 0..@blocks.size {
-    @is_pinched(at) == match move {
-      :pinch(moved) if result and moved == at => true
-      :release(moved) if moved == at => false
-      else => (old self).is_pinched(at)
-    }
-  }
-
-  // The outfit that the ladder will end in changes just when the top is tipped or turned back.
-  claim (@top().goal != (old self).top().goal) == (result and move is :topple(0) | :turn_top_back)
-
-  // A tucked ticket stays with its ribbon until someone pulls it out.
-  claim every ticket: Ticket {
-    @tucked.get(ticket) == match move {
-      :tuck(moved, ribbon) if result and moved == ticket => some(ribbon)
-      :pull(moved) if result and moved == ticket => none
-      else => (old @tucked).get(ticket)
-    }
-  }
-
-  // A face is repainted only if every block has it squarely behind, where the mirror shows it.
-  claim every face: Face {
-    if @paintwork.outfit(face) != (old @paintwork).outfit(face) {
-      every at in 0..@blocks.size { @blocks[at].shows(face.other()) }
-    }
-  }
-
-  // Any outfit can be chosen but the one on stage, and in a puzzle the one that's already next,
-  // whether that's waiting or on the back. Choosing moves no block.
-  spec next = (old @waiting) else (old @paintwork).outfit(was[0].goal.other())
-  claim if move is :choose(choice) {
-    result
-        == (choice != (old @paintwork).outfit(@top().goal) and not (@is_puzzle and choice == next))
-      and @blocks == old @blocks
-  }
-
-  // Only its switch starts or stops the parade, and that moves no block.
-  claim (@is_parading() != (old self).is_parading()) == (move is :switch_parade and result)
   claim @is_puzzle == old @is_puzzle
-  claim if move is :switch_parade { result == not @is_puzzle and @blocks == old @blocks }
 
-  // The latest choice waits until the ladder is at rest, unless the parade is switched on first.
-  // Then it goes on the back, unless that outfit is on the front. Failing that, a parade that's due
-  // paints the outfit that follows the one on stage.
-  spec latest = match move {
-    :choose(choice) if result => some(choice)
-    :switch_parade if result and old @parade == :off => none
-    else => old @waiting
-  }
+  // rulebook.stet spells out the rest of the rules.
+  spec step = Step { was: old self, move, is_made: result }
 
-  claim if not @is_at_rest() {
-    @waiting == latest
-      and (@parade == :due) == is_parade_due(old self, self)
-      and @paintwork == old @paintwork
-  }
+  // Blocks, hinges and pegs
+  claim step.blocks_can_be_added_up_to_twelve()
+  claim step.blocks_can_be_removed_down_to_five()
+  claim step.blocks_come_and_go_at_the_foot(self)
+  claim step.a_new_block_is_free_and_still(self)
+  claim step.a_block_turns_only_by_its_own_swing(self)
+  claim step.the_top_changes_goal_if_tipped_or_turned_back(self)
+  claim step.a_hinge_switches_edges_only_when_folded_flat(self)
+  claim step.a_pinched_block_does_not_turn(self)
+  claim step.pegs_go_on_and_come_off_only_by_hand(self)
 
-  claim if @is_at_rest() {
-    @paintwork.outfit(@top().goal.other()) == match latest {
-      some(choice) if choice != @paintwork.outfit(@top().goal) => choice
-      _ if is_parade_due(old self, self) => @paintwork.outfit(@top().goal).following()
-      else => (old @paintwork).outfit(@top().goal.other())
-    }
-  }
+  // Tickets
+  claim step.a_ticket_stays_with_its_ribbon_until_pulled(self)
 
-  // The top block has been tipped when it lands on the face that it didn't start from.
-  claim (@top_face != old @top_face) == @top().shows((old @top_face).other())
+  // Outfits and the parade
+  claim step.only_the_back_is_repainted(self)
+  claim step.any_outfit_can_be_chosen_but_the_one_on_stage(self)
+  claim step.only_its_switch_starts_or_stops_the_parade(self)
+  claim step.the_switch_works_except_in_a_puzzle(self)
+  claim step.nothing_is_painted_before_rest(self)
+  claim step.a_choice_or_the_parade_is_painted_at_rest(self)
 
-  // That counts one move, and so does each peg, block, tuck, pull and choice, unless it's refused
-  // or dropped. Nothing else counts.
-  spec is_by_hand = match move {
-    :pinch(_) | :release(_) | :add_block | :remove_block => true
-    :tuck(_, _) | :pull(_) | :choose(_) => true
-    else => false
-  }
-
-  claim if (old @move_count).abs() < Int.max_value() {
-    @move_count
-      == old @move_count
-        + (if (result and is_by_hand) or @top_face != old @top_face { 1 } else { 0 })
-        - (if @is_at_rest() and latest == @outfit_on_stage() { 1 } else { 0 })
-  }
-
-  // In a puzzle, no move is counted unless it changes something that the player can see.
-  claim if @is_puzzle and @move_count > old @move_count {
-    @blocks != old @blocks
-      or (any ticket: Ticket { @tucked.get(ticket) != (old @tucked).get(ticket) })
-      or @next_outfit() != (old self).next_outfit()
-  }
+  // Counting
+  claim step.a_tip_ends_as_the_top_lands_on_its_other_face(self)
+  claim step.each_tip_and_move_by_hand_counts_one(self)
+  claim step.a_puzzle_counts_only_what_the_player_can_see(self)
 
   if not @allows(move) { return false }
   match move {
@@ -347,12 +245,6 @@ pub fn Ladder.apply(edit self, move: Move) -> Bool {
   // No move may panic, even after more of them than an Int can count.
   @move_count = @move_count.saturating_add(counted)
   true
-}
-
-// Whether a move has switched the parade on, or has ended a tip while it's on, or found it due.
-spec fn is_parade_due(was: Ladder, now: Ladder) -> Bool {
-  now.is_parading()
-    and (not was.is_parading() or now.top_face != was.top_face or was.parade == :due)
 }
 
 fn Ladder.has_ticket_in_last_hinge(self) -> Bool {
