@@ -213,38 +213,58 @@ pub fn Ladder.apply(edit self, move: Move) -> Bool {
     :tuck(ticket, ribbon) => @tucked[ticket] = ribbon
     :pull(ticket) => _ = @tucked.swap_remove(ticket)
     :choose(choice) => @waiting = choice
-    :switch_parade if @is_parading() => @parade = :off
-    :switch_parade => {
-      @parade = :due
-      @waiting = none
-    }
+    :switch_parade => switch_parade(edit @parade, edit @waiting)
   }
 
-  costs_nothing = move is :topple(_) | :swing(_, _) | :turn_top_back | :switch_parade
-  var counted = if costs_nothing { 0 } else { 1 }
-  if @blocks[0].shows(@top_face.other()) {
-    @top_face = @top_face.other()
-    counted += 1
-    if @parade == :ready { @parade = :due }
-  }
+  has_tipped = @blocks[0].shows(@top_face.other())
+  if has_tipped { @top_face = @top_face.other() }
 
-  // Only at rest is one face hidden on every block. The parade paints first, so that a choice
-  // covers its outfit.
-  if @parade == :due and are_at_rest(@blocks) {
-    @paintwork.repaint(@blocks[0].goal.other(), @paintwork.outfit(@blocks[0].goal).following())
-    @parade = :ready
-  }
-
-  if @waiting is some(choice) and are_at_rest(@blocks) {
-    // A choice that's already on the front is dropped, and so no longer counts.
-    if @paintwork.outfit(@blocks[0].goal) == choice { counted -= 1 }
-    @paintwork.repaint(@blocks[0].goal.other(), choice)
-    @waiting = none
-  }
+  // The parade paints first, so that a choice covers its outfit.
+  step_parade(edit @parade, edit @paintwork, @blocks, has_tipped)
+  is_dropped = settle_choice(edit @waiting, edit @paintwork, @blocks)
 
   // No move may panic, even after more of them than an Int can count.
-  @move_count = @move_count.saturating_add(counted)
+  @move_count = @move_count.saturating_add(moves_counted(move, has_tipped, is_dropped))
   true
+}
+
+// The next three take fields, since a ladder that's part way through a move can't be passed on.
+fn switch_parade(edit parade: Parade, edit waiting: Outfit?) {
+  if parade == :off {
+    parade = :due
+    waiting = none
+  } else {
+    parade = :off
+  }
+}
+
+// A tip makes the parade due. It paints only at rest, when one face is hidden on every block.
+fn step_parade(edit parade: Parade, edit paintwork: Paintwork, blocks: [Block], has_tipped: Bool) {
+  if has_tipped and parade == :ready { parade = :due }
+  if parade != :due or not are_at_rest(blocks) { return }
+  front = blocks[0].goal
+  paintwork.repaint(front.other(), paintwork.outfit(front).following())
+  parade = :ready
+}
+
+// At rest, a waiting choice goes on the back. Returns true if it's dropped instead, because that
+// outfit is on the front.
+fn settle_choice(edit waiting: Outfit?, edit paintwork: Paintwork, blocks: [Block]) -> Bool {
+  choice = waiting else return false
+  if not are_at_rest(blocks) { return false }
+  front = blocks[0].goal
+  paintwork.repaint(front.other(), choice)
+  waiting = none
+  paintwork.outfit(front) == choice
+}
+
+// What a move adds to the count. A dropped choice was counted when it was made, and is taken back.
+fn moves_counted(move: Move, has_tipped: Bool, is_dropped: Bool) -> Int {
+  costs_nothing = move is :topple(_) | :swing(_, _) | :turn_top_back | :switch_parade
+  var counted = if costs_nothing { 0 } else { 1 }
+  if has_tipped { counted += 1 }
+  if is_dropped { counted -= 1 }
+  counted
 }
 
 fn Ladder.has_ticket_in_last_hinge(self) -> Bool {
