@@ -100,6 +100,7 @@ spec fn least_cost(ladder: Ladder, tips: Int) -> Int {
     + one_if(ladder.waiting is not none)
 }
 
+// A ladder that has stopped in a puzzle's pose has cost at least its par.
 proof fn costs_its_par(puzzle: Puzzle, ladder: Ladder, turnovers: [Int]) {
   require is_history_of(ladder, turnovers)
   require puzzle.poster().matches(ladder) and not can_fall(ladder)
@@ -112,6 +113,10 @@ proof fn costs_its_par(puzzle: Puzzle, ladder: Ladder, turnovers: [Int]) {
     }
   }
 
+  // These only shorten the search, by saying what a poster forces. Under Wraps needs a peg on a
+  // block that has already turned over, and the other two need a second peg. The prover soon finds
+  // such things for the rest. Give a new puzzle a line here if this lemma then isn't proved, or if
+  // `stet prove` starts keeping a file for it in proofs/found.
   if puzzle == :under_wraps { prove ladder.is_pinched(4) and turnovers[4] > 0 }
   if puzzle == :tall_story {
     prove ladder.is_pinched(3) and ladder.is_pinched(7) and peg_count(ladder) >= 2
