@@ -1,7 +1,7 @@
 import ./clatter
-import ./fingers
 import ./keys
 import ./playbill { Masthead, Playbill }
+import ./press
 import ./prompter
 import ./scorebook
 import ./stage { Stage }
@@ -12,7 +12,7 @@ claim never uses Storage.set except [clatter.toggle, scorebook.reconcile]
 view Page() {
   <main
     class="theater light"
-    on.mount={fingers.listen()}
+    on.mount={press.listen()}
     // A mouse may start sound as it's pressed, but a finger only as it lifts.
     on.pointerdown={if not event.touch { clatter.wake() }}
     on.pointerup={clatter.wake()}

@@ -1,5 +1,5 @@
-// What a mouse or a finger does to the blocks.
-import browser
+// The hand on the top block. press.stet says what each pointer there does, and that becomes a tip
+// or a drag here.
 import ./block { Turn, half_turn }
 import ./show
 
@@ -14,25 +14,19 @@ data Press { pointer: Int, y: F64, caught_at: Turn? = none }
 // Several fingers can be tapping it at once, but a drag has it to itself.
 var presses = List<Press>()
 
-// A pinch takes hold as the pointer goes down, so that it can catch a block in midair.
-pub fn press(pressed: Element, event: browser.PointerEvent) {
-  if event.button != 0 { return }
-  for at, block in document.query_selector_all(".spotlight .block") {
-    if not block.contains(pressed) { continue }
-    if at > 0 {
-      show.toggle_pinch(at)
-    } else if @presses.all(other => other.caught_at is none) {
-      // With this, a drag goes on after the pointer has left the block.
-      block.set_pointer_capture(event.pointer_id)
-      @presses.push(Press { pointer: event.pointer_id, y: event.client_y })
-    }
-  }
+// Returns false if a drag already has the block.
+pub fn grab(pointer: Int, y: F64) -> Bool {
+  if @presses.any(other => other.caught_at is not none) { return false }
+  @presses.push(Press { pointer, y })
+  true
 }
 
+pub fn has(pointer: Int) -> Bool { press_by(pointer) is not none }
+
 // A drag either up or down turns the block over, and coming back turns it back.
-pub fn move(event: PointerEvent) {
-  current = press_by(event) else return
-  pixels = (event.client_y - current.y).abs()
+pub fn drag(pointer: Int, y: F64) {
+  current = press_by(pointer) else return
+  pixels = (y - current.y).abs()
   if pixels < shortest_drag and current.caught_at is none { return }
   from = current.caught_at else show.ladder.top().turn
   @presses = [Press { ..current, caught_at: from }]
@@ -41,15 +35,23 @@ pub fn move(event: PointerEvent) {
   show.hold_top(angle.to_int_clamped(0, half_turn))
 }
 
-pub fn lift(event: PointerEvent) {
-  current = press_by(event) else return
-  cancel(event)
+// A press that never became a drag is a tip.
+pub fn release(pointer: Int) {
+  current = press_by(pointer) else return
+  cancel(pointer)
   if current.caught_at is none { show.tip() }
 }
 
-pub fn cancel(event: PointerEvent) {
-  @presses.retain(other => other.pointer != event.id)
+// Ends a press without a tip.
+pub fn cancel(pointer: Int) {
+  @presses.retain(other => other.pointer != pointer)
   if @presses.is_empty() { show.let_go() }
+}
+
+// Ends any press on the top block. Its pointer does nothing more until it presses again.
+pub fn open_hand() {
+  @presses = []
+  show.let_go()
 }
 
 // A button that's let go in another window is never reported.
@@ -60,12 +62,4 @@ task let_go_on_leaving {
   }
 }
 
-fn press_by(event: PointerEvent) -> Press? {
-  @presses.first_where(current => current.pointer == event.id)
-}
-
-// Ends any press on the top block. Its pointer does nothing more until it presses again.
-pub fn open_hand() {
-  @presses = []
-  show.let_go()
-}
+fn press_by(pointer: Int) -> Press? { @presses.first_where(current => current.pointer == pointer) }

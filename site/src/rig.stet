@@ -1,7 +1,6 @@
 // The ladder on its trapeze. Each block is a box that CSS turns in three dimensions.
 import ./block { Face }
 import ./geometry { Pose, block_height }
-import ./hand
 import ./painting { Painting }
 import ./show
 import ./trimmings { Peg, PegJaws, Strap }
@@ -31,9 +30,6 @@ view Slab(at: Int, pose: Pose, is_in_reach: Bool) {
   <div
     class="block block-{at + 1}"
     style.transform="translate3d(0, {y}em, {z}em) rotateX({0.0 - pose.tilt}deg)"
-    on.pointermove={hand.move(event)}
-    on.pointerup={hand.lift(event)}
-    on.pointercancel={hand.cancel(event)}
   >
     <div class="rim head"></div>
     <div class="rim foot"></div>
