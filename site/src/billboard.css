@@ -1,7 +1,13 @@
+/* The top of stage.css says when a stage is narrow or low. */
+
 .billboard {
   display: grid;
   grid-template: auto auto minmax(0, 1fr) auto / minmax(0, 1fr);
   gap: .55em;
+  place-self: center;
+  width: min(100%, 24em);
+  height: min(100% - 44px, 52em);
+  margin-top: 28px;
   padding: 1.1em;
   border-radius: 3px;
   outline: 3px double var(--velvet);
@@ -11,7 +17,21 @@
     repeating-conic-gradient(at 50% 45%, #f3d493 0 7.5deg, var(--paper) 0 15deg);
   box-shadow: 0 14px 30px #000a;
   color: var(--ink);
+  font-size: clamp(11px, min(1.7cqw, 2.2cqh), 18px);
   line-height: 1.15;
+}
+
+/* It takes more of a narrow stage's height, and all of a low one's below the valance. */
+@container stage (width <= 680px) and (height >= 480px) {
+  .billboard { height: min(100% - 32px, 52em); margin-top: 24px; }
+}
+
+@container stage (height < 480px) {
+  .billboard {
+    width: min(100%, 30em);
+    height: calc(100% - var(--valance-height) - 4px);
+    margin-top: calc(var(--valance-height) - 4px);
+  }
 }
 
 h2 {

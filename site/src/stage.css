@@ -1,3 +1,11 @@
+/* The stage is laid out by its own size, and by the height of the window:
+
+     narrow   the stage is up to 680px wide, and very narrow under 360px
+     low      the stage is under 480px high, and very low under 360px
+     short    the window is up to 520px high
+
+   Each part's rules for those come straight after the part. The poster's are in billboard.css. */
+
 .stage {
   --curtain-width: clamp(10px, 4.5vw, 110px);
   --valance-height: 28px;
@@ -10,8 +18,19 @@
   color: var(--paper);
 }
 
+/* The curtains take less of a narrow stage, and of a very low one. */
+@container stage (width <= 680px) {
+  .scene, .curtain { --curtain-width: 9px; }
+}
+
+@container stage (height < 360px) {
+  .scene, .valance { --valance-height: 12px; }
+}
+
+/* In free play, the ladder hangs between two wings: the drawing and the mirror. */
 .scene {
   --beam: 50%;
+  --wing-width: 23cqh;
   display: grid;
   grid-template: minmax(0, 1fr) / minmax(0, 1fr) 2.1fr minmax(0, 1fr);
   padding: 0 calc(var(--curtain-width) + 1.5vw);
@@ -33,12 +52,9 @@
   grid-template: auto 3.6rem / minmax(0, 1fr);
   gap: .6rem;
   place-self: center;
-  width: min(100%, 23cqh);
+  width: min(100%, var(--wing-width));
   margin: 6cqh 0 0;
 }
-
-.wing figcaption { color: var(--brass); font: italic 1.05rem / 1.2 var(--font-heading); text-align: center; }
-.wing small { display: block; margin-top: .2rem; color: #c9b1bf; text-wrap: balance; font: .75rem / 1.25 var(--font-sans); }
 
 .frame {
   position: relative;
@@ -65,27 +81,80 @@
   background: linear-gradient(55deg, transparent 40%, #fff2 41% 50%, transparent 51% 54%, #fff2 55% 57%, transparent 58%) #39456633;
 }
 
-/* The poster takes one wing, and the drawing joins the mirror in the other. */
+@container stage (width <= 680px) {
+  .scene { grid-template-columns: minmax(0, 1fr) 2.7fr minmax(0, 1fr); }
+  .wing { margin-top: 28px; }
+  .frame { aspect-ratio: 1 / 3; border-width: 3px; }
+}
+
+@media (height <= 520px) {
+  .scene { --wing-width: 17vh; }
+  .wing { grid-template-rows: auto; }
+}
+
+/* In a puzzle, the poster takes one wing, and the drawing joins the mirror in the other. */
 .with-poster {
-  --beam: 60%;
-  grid-template: "poster ladder mirror" minmax(0, 1fr) "poster ladder drawing" minmax(0, 1fr) / minmax(0, 2.3fr) minmax(0, 2.3fr) minmax(0, 1fr);
+  grid-template-areas: "poster ladder mirror" "poster ladder drawing";
+  grid-template-rows: minmax(0, 1fr) minmax(0, 1fr);
   padding-inline: calc(var(--curtain-width) + .6vw);
 }
 
-.with-poster > :global(.billboard) {
-  grid-area: poster;
-  place-self: center;
-  width: min(100%, 24em);
-  height: min(100% - 44px, 52em);
-  margin-top: 28px;
-  font-size: clamp(11px, min(1.7cqw, 2.2cqh), 18px);
-}
-
+.with-poster > :global(.billboard) { grid-area: poster; }
 .with-poster .spotlight { grid-area: ladder; }
-.with-poster .wing { grid-template-rows: auto auto; gap: .3rem; width: min(100%, 12cqh); margin: 0; }
+.with-poster .wing { grid-template-rows: auto auto; gap: .3rem; margin: 0; }
 .with-poster .mirror { grid-area: mirror; align-self: end; }
 .with-poster .drawing { grid-area: drawing; align-self: start; margin-top: .6rem; }
+
+/* Just one of these three shares out the width: for a roomy stage, a narrow one or a low one. */
+@container stage (width > 680px) and (height >= 480px) {
+  .with-poster {
+    --beam: 60%;
+    --wing-width: 12cqh;
+    grid-template-columns: minmax(0, 2.3fr) minmax(0, 2.3fr) minmax(0, 1fr);
+  }
+
+  @media (height <= 520px) {
+    .with-poster { --wing-width: 10.5cqh; }
+  }
+}
+
+@container stage (width <= 680px) and (height >= 480px) {
+  .with-poster {
+    --beam: 64%;
+    --wing-width: 10.5cqh;
+    grid-template-columns: minmax(0, 3.6fr) minmax(0, 3.2fr) minmax(0, 1fr);
+  }
+}
+
+/* On a low stage the ladder is narrow, and the poster makes up in width what it lacks in height. */
+@container stage (height < 480px) {
+  .with-poster {
+    --beam: 71%;
+    --wing-width: 9cqh;
+    grid-template-columns: minmax(200px, 5.2fr) minmax(0, 2.7fr) minmax(0, 1fr);
+  }
+}
+
+/* A wing's caption is shown only where there's room, which is never in a short window. Beside a
+   poster, it also needs a stage that isn't narrow, and a window that's over 860px one way. */
+.wing figcaption { display: none; color: var(--brass); font: italic 1.05rem / 1.2 var(--font-heading); text-align: center; }
+.wing small { display: block; margin-top: .2rem; color: #c9b1bf; text-wrap: balance; font: .75rem / 1.25 var(--font-sans); }
 .with-poster .wing small { display: none; }
+
+@media (height > 520px) {
+  .scene:not(.with-poster) figcaption { display: block; }
+}
+
+@media (height > 520px) and (width > 860px), (height > 860px) {
+  @container stage (width > 680px) {
+    .with-poster .wing figcaption { display: block; }
+  }
+}
+
+@container stage (width <= 680px) {
+  .wing figcaption { font-size: .8rem; }
+  .wing small { display: none; }
+}
 
 .curtain, .valance {
   position: absolute;
@@ -157,61 +226,31 @@
 .apron button.next { background: linear-gradient(#c22f3b, var(--velvet)); }
 .headline :global(.stars) { margin-left: .35em; }
 
-@container stage (max-width: 680px) {
-  .scene, .curtain { --curtain-width: 9px; }
-  .scene { grid-template-columns: minmax(0, 1fr) 2.7fr minmax(0, 1fr); }
-  .wing { margin-top: 28px; }
-  .wing figcaption { font-size: .8rem; }
-  .wing small { display: none; }
-  .frame { aspect-ratio: 1 / 3; border-width: 3px; }
-  .apron { flex-wrap: wrap; justify-content: center; gap: .2rem .5rem; height: auto; padding: .95rem .5rem .4rem; }
-  .words { flex-basis: 100%; height: 2.5rem; text-align: center; }
-  .headline { font-size: 1.1rem; line-height: 1.1; }
-  .hint { font-size: .75rem; line-height: 1.05; }
-  .apron button { height: 2.4rem; padding: 0 .8rem; font-size: 1rem; }
-
-  .with-poster { --beam: 64%; grid-template-columns: minmax(0, 3.6fr) minmax(0, 3.2fr) minmax(0, 1fr); }
-  .with-poster > :global(.billboard) { height: min(100% - 32px, 52em); margin-top: 24px; }
-  .with-poster .wing { width: min(100%, 10.5cqh); }
-  .with-poster .wing figcaption { display: none; }
+/* On a narrow stage the words stand over the buttons, unless the apron has to be slim. */
+@media (height > 520px), (width < 760px) {
+  @container stage (width <= 680px) {
+    .apron { flex-wrap: wrap; justify-content: center; gap: .2rem .5rem; height: auto; padding: .95rem .5rem .4rem; }
+    .words { flex-basis: 100%; height: 2.5rem; text-align: center; }
+    .headline { font-size: 1.1rem; line-height: 1.1; }
+    .hint { font-size: .75rem; line-height: 1.05; }
+    .apron button { height: 2.4rem; padding: 0 .8rem; font-size: 1rem; }
+  }
 }
 
-@media (max-width: 860px) and (max-height: 860px) {
-  .with-poster .wing figcaption { display: none; }
-}
-
-@media (max-height: 520px) {
-  .wing { grid-template-rows: auto; width: min(100%, 17vh); }
-  .wing figcaption { display: none; }
-  .with-poster .wing { width: min(100%, 10.5cqh); }
-}
-
-@media (max-height: 520px) and (min-width: 760px) {
-  .apron { flex-wrap: nowrap; gap: .3rem; height: 4.3rem; padding: .9rem .5rem .15rem; }
-  .words { height: auto; text-align: start; }
+/* In a short window that's wide enough for it, the apron is one slim row. */
+@media (height <= 520px) and (width >= 760px) {
+  .apron { justify-content: center; gap: .3rem; height: 4.3rem; padding: .9rem .5rem .15rem; }
   .headline { font-size: 1rem; line-height: 1.1; }
   .hint { font-size: .72rem; line-height: 1.05; }
   .apron button { height: 2.4rem; padding: 0 .6rem; font-size: .9rem; }
 }
 
-/* On a low stage the ladder is narrow, and the poster makes up in width what it lacks in height. */
-@container stage (height < 480px) {
-  .with-poster { --beam: 71%; grid-template-columns: minmax(200px, 5.2fr) minmax(0, 2.7fr) minmax(0, 1fr); }
-  .with-poster .wing { width: min(100%, 9cqh); }
-
-  .with-poster > :global(.billboard) {
-    width: min(100%, 30em);
-    height: calc(100% - var(--valance-height) - 4px);
-    margin-top: calc(var(--valance-height) - 4px);
-  }
-}
-
+/* Either of those tightens on a very low stage, and on a very narrow one. That leaves room for a
+   hint of two lines, and for "Next puzzle" beside the other buttons. */
 @container stage (height < 360px) {
-  .scene, .valance { --valance-height: 12px; }
   .apron button { height: 2.2rem; min-height: 0; }
 }
 
-/* This leaves room for a hint of two lines, and for "Next puzzle" beside the other buttons. */
 @container stage (width < 360px) {
   .headline { font-size: .95rem; }
   .hint { font-size: .72rem; }
