@@ -2,7 +2,19 @@
 
 @palette { color: #b3232f; gray: warm }
 
-/* Each file of views has its own sheet beside it. This one has only what they share. */
+/* Each file of views has its own sheet beside it. This one has only what they share.
+
+   The window has one of three layouts, which app.css sets out:
+
+     desk       over 860px wide and over 520px high, with the controls beside the stage
+     upright    any other window that's no wider than it's high, or under 568px wide, with the
+                controls below the stage
+     sideways   the rest, with the controls beside the stage again, in less room
+
+   Upright and sideways are both "compact", and six sheets tighten their parts for that. Stet has
+   no way to name a media query, so each spells out the same one, and layout.tests checks that they
+   agree. Where the controls' column is under 17.5rem wide, `@container bill` wraps their rows.
+   The stage has layouts of its own, which are listed at the top of stage.css. */
 :root {
   --font-heading: "Iowan Old Style", "Palatino Linotype", Palatino, Georgia, "Liberation Serif", serif;
   --ink: #2a1626;

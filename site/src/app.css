@@ -1,3 +1,4 @@
+/* The window's three layouts are listed in style.css. This is the desk. */
 .theater {
   --secondary: #efdcb4;
   --muted: #efdcb4;
@@ -16,8 +17,8 @@
   min-height: 22rem;
 }
 
-/* On an upright phone the stage stays put, and the controls share the screen with it. The rest
-   of them are below, and scroll by themselves. */
+/* Upright: the stage stays put, and the controls share the screen with it. The rest of them are
+   below, and scroll by themselves. */
 @media (width < 568px), (max-width: 860px) and (orientation: portrait) {
   .theater {
     grid-template: auto minmax(0, 1fr) clamp(9rem, 32.5%, 17rem) / minmax(0, 1fr);
@@ -29,7 +30,7 @@
   .theater > :global(.playbill) { overflow-y: auto; }
 }
 
-/* On its side, it has the two columns of a desk. The controls give way before the stage does. */
+/* Sideways: it has the two columns of a desk. The controls give way before the stage does. */
 @media (width >= 568px) and (orientation: landscape) and ((max-width: 860px) or (max-height: 520px)) {
   .theater { grid-template-columns: min(20rem, 100% - 336px) minmax(0, 1fr); }
   .theater > :global(.stage) { min-height: 0; }

@@ -103,6 +103,7 @@ ul { display: flex; flex-direction: column; margin: 0; padding: 0; }
 .met .mark { border-color: var(--matched); background: var(--matched); color: #fff; }
 .runs .met { border-color: var(--matched); }
 
+/* A compact window, as in style.css. */
 @media (max-width: 860px), (max-height: 520px) {
   .billboard { gap: .35em; padding: .8em; outline-width: 1px; outline-offset: -.35em; }
   h2 { font-size: 1.35em; }

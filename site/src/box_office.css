@@ -48,6 +48,7 @@ strong { align-self: end; color: var(--velvet); font: 700 1.05rem / 1.15 var(--f
 .record { align-self: start; font-size: .82rem; }
 .record :global(.stars) { font-size: 1.1rem; }
 
+/* A compact window, as in style.css. */
 @media (max-width: 860px), (max-height: 520px) {
   .box-office button { min-height: 2.1rem; padding-inline: .2rem; }
   .box-office .primary { padding-inline: .9rem; }

@@ -176,3 +176,26 @@ test "the parade's switch is in sight, and its note pushes no control about" {
   wait(500ms)
   expect wardrobe_note(tab) != "" and tab.bounding_boxes(switches) == at_rest
 }
+
+const billboard_sheet: Str = embed "billboard.css"
+const box_office_sheet: Str = embed "box_office.css"
+const playbill_sheet: Str = embed "playbill.css"
+const ticket_booth_sheet: Str = embed "ticket_booth.css"
+const trimmings_sheet: Str = embed "trimmings.css"
+const wardrobe_sheet: Str = embed "wardrobe.css"
+
+test "the sheets that tighten for a compact window agree on which windows those are" {
+  sheets = [
+    billboard_sheet,
+    box_office_sheet,
+    playbill_sheet,
+    ticket_booth_sheet,
+    trimmings_sheet,
+    wardrobe_sheet,
+  ]
+
+  for sheet in sheets {
+    queries = sheet.lines().filter(line => line.contains("@media") and line.contains("px"))
+    expect queries == ["@media (max-width: 860px), (max-height: 520px) \{"]
+  }
+}

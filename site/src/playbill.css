@@ -72,6 +72,7 @@ h2 {
 .turntable { flex: 0 0 62%; }
 .turntable input { flex: 1; width: 0; min-height: 0; }
 
+/* A compact window, as in style.css. */
 @media (max-width: 860px), (max-height: 520px) {
   .masthead { display: flex; align-items: center; justify-content: space-between; gap: .5rem; padding: .3rem .6rem; }
   .billing { display: none; }

@@ -22,7 +22,7 @@
 .stub path { stroke-width: 1.6; }
 .stub text { fill: var(--ink); font: 700 9px var(--font-heading); text-anchor: middle; }
 
-/* On a phone the tickets stand side by side, if there's room. */
+/* In a compact window, as in style.css, the tickets stand side by side, if there's room. */
 @media (max-width: 860px), (max-height: 520px) {
   .booth button { height: 2.1rem; padding: 0; }
 

@@ -70,8 +70,9 @@
 .peg, .jaws { pointer-events: none; }
 :is(.peg, .jaws) > * { pointer-events: auto; }
 
-/* The blocks are small on a phone, and a near miss would pinch one. So a ribbon takes a press
-   anywhere on its share of the face, which is half for an outer one and all for the middle one. */
+/* In a compact window, as in style.css, the blocks are small, and a near miss would pinch one. So a
+   ribbon takes a press anywhere on its share of the face, which is half for an outer one and all
+   for the middle one. */
 @media (max-width: 860px), (max-height: 520px) {
   .strap .vacancy { border-width: 2px; box-shadow: 0 0 0 1px var(--ink), 0 0 5px 2px #ffd75e; }
   .vacancy::after { content: ""; position: absolute; inset-block: -.1em; margin: -2px; }

@@ -32,6 +32,7 @@ button:hover:not([aria-disabled="true"]) img { translate: 0 -2px; }
 .parade label { display: flex; flex: none; align-items: center; gap: .5rem; font-size: .85rem; font-weight: 400; }
 .parade small { flex: 1; margin: 0; font-size: .7rem; line-height: 1.1; text-align: right; }
 
+/* A compact window, as in style.css. */
 @media (max-width: 860px), (max-height: 520px) {
   .wardrobe button { justify-items: center; gap: .2rem; padding-top: 3px; line-height: 1; }
   img { width: 2.9rem; aspect-ratio: 1 / .85; }
